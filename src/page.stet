@@ -1,0 +1,148 @@
+// One page of the tree, and the changes that can be made to it.
+
+pub type PageId = Size
+
+// A leaf's entries hold values. A branch's entry holds the child whose range begins at its key.
+pub type Content = value(Text) | child(PageId)
+pub data Entry { key: Text, content: Content }
+
+// A page's upper limit, with the neighbor that has the keys from there on.
+pub data Link { limit: Text, page: PageId }
+
+pub type State =
+  | settled
+  | splitting  // The parent hasn't been told of the right neighbor yet.
+
+pub type Page {
+  pub readonly level: Size,  // Leaves are at level 0.
+  // The lower limit never changes, so a search can arrive too far left but never too far right.
+  pub readonly low: Text,
+  pub readonly right: Link?,  // The last page of a level has no upper limit.
+  pub readonly entries: List<Entry>,
+  pub state: State,
+}
+  claim is_ascending(@entries)
+  claim every entry in @entries { @low <= entry.key and is_before(entry.key, @right) }
+
+spec fn is_ascending(entries: [Entry]) -> Bool {
+  every j in 0..entries.size {
+    every i in 0..j { entries[i].key < entries[j].key }
+  }
+}
+
+spec fn is_before(key: Str, right: Link?) -> Bool {
+  if right is some(link) { key < link.limit } else { true }
+}
+
+// The root of an empty tree.
+pub fn first_leaf() -> Page {
+  Page { level: 0, low: "", right: none, entries: [], state: :settled }
+}
+
+// A new root, whose only child is the old one.
+pub fn root_above(child: PageId, child_level: Size) -> Page {
+  entries: List<Entry> = [Entry { key: "", content: :child(child) }]
+  Page { level: child_level + 1, low: "", right: none, entries, state: :settled }
+}
+
+pub fn Page.is_leaf(self) -> Bool { @level == 0 }
+
+// Returns the neighbor to move to, if the key is beyond this page's limit.
+pub fn Page.sideways(self, key: Str) -> PageId? {
+  // A search never leaves the page that has its key.
+  claim if result is not none {
+    every entry in @entries { entry.key < key }
+  }
+
+  claim (result is none) == is_before(key, @right)
+
+  link = try @right
+  if key < link.limit { none } else { link.page }
+}
+
+pub fn Page.covers(self, key: Str) -> Bool { @low <= key and @sideways(key) is none }
+
+// Returns where the key is, or where it would go.
+pub fn Page.position(self, key: Str) -> Size {
+  claim result <= @entries.size
+  claim every i in 0..@entries.size { (i < result) == (@entries[i].key < key) }
+
+  @entries.partition_point(entry => entry.key < key)
+}
+
+pub fn Page.find(self, key: Str) -> Size? {
+  claim if result is some(at) { at < @entries.size and @entries[at].key == key }
+  claim if result is none {
+    every entry in @entries { entry.key != key }
+  }
+
+  at = @position(key)
+  if at < @entries.size and @entries[at].key == key { at } else { none }
+}
+
+pub fn Page.value(self, at: Int) -> Str {
+  :value(value) = @entries[at].content else panic("a leaf's entries hold values")
+  value
+}
+
+pub fn Page.child(self, at: Int) -> PageId {
+  :child(child) = @entries[at].content else panic("a branch's entries hold children")
+  child
+}
+
+// Returns the child to go down to. A branch's first key is its lower limit, so there is one.
+pub fn Page.child_for(self, key: Str) -> PageId { @child(@find(key) else (@position(key) - 1)) }
+
+// Adds an entry, or replaces the one that has its key.
+pub fn Page.put(edit self, take entry: Entry) {
+  require @covers(entry.key)
+  claim @entries.has(old entry)
+  claim every kept in old @entries { kept.key == (old entry).key or @entries.has(kept) }
+  claim every now in @entries { now == old entry or (old @entries).has(now) }
+
+  if @find(entry.key) is some(at) {
+    @entries[at] = entry
+  } else {
+    @entries.insert(@position(entry.key), entry)
+  }
+}
+
+pub fn Page.delete(edit self, key: Str) {
+  claim every kept in old @entries { kept.key == key or @entries.has(kept) }
+  claim every now in @entries { now.key != key and (old @entries).has(now) }
+
+  if @find(key) is some(at) { _ = @entries.remove(at) }
+}
+
+// Moves the upper half to a new page, which it returns. Only this page's link leads to it.
+pub fn Page.split(edit self, new_id: PageId) -> Page {
+  require @state == :settled and @entries.size >= 2
+  claim @entries + result.entries == old @entries
+  claim @low == old @low and result.right == old @right
+  claim @right == Link { limit: result.low, page: new_id }
+  claim @state == :splitting and result.state == :settled
+
+  entries = @entries.split_off(@entries.size / 2)
+  low = copy entries[0].key
+  right = replace(edit @right, Link { limit: low, page: new_id })
+  @state = :splitting
+  Page { level: @level, low, right, entries, state: :settled }
+}
+
+// Tells this branch of the page that `child` split off.
+pub fn Page.post(edit self, edit child: Page) {
+  // A split that has been posted can't be posted again.
+  require child.state == :splitting
+  claim child.state == :settled and child.entries == old child.entries
+  claim child.right is some(link)
+    and @entries.has(Entry { key: link.limit, content: :child(link.page) })
+  claim @entries.size == old @entries.size + 1
+  claim every kept in old @entries { @entries.has(kept) }
+
+  link = child.right else panic("a page that has split has a neighbor")
+  if @find(link.limit) is not none { panic("the parent already knows of this split") }
+
+  // allow(slow-guard): it only compares the key with the page's two limits.
+  @put(Entry { key: link.limit, content: :child(link.page) })
+  child.state = :settled
+}
