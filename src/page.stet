@@ -47,6 +47,11 @@ pub fn root_above(child: PageId, child_level: Size) -> Page {
 
 pub fn Page.is_leaf(self) -> Bool { @level == 0 }
 
+// Returns the link of a page that's known to have a right neighbor.
+pub fn Page.link(self) -> read Link {
+  if @right is some(link) { link } else { panic("this page has a right neighbor") }
+}
+
 // Returns the neighbor to move to, if the key is beyond this page's limit.
 pub fn Page.sideways(self, key: Str) -> PageId? {
   // A search never leaves the page that has its key.
@@ -95,11 +100,11 @@ pub fn Page.child_for(self, key: Str) -> PageId { @child(@find(key) else (@posit
 
 // Adds an entry, or replaces the one that has its key.
 pub fn Page.put(edit self, take entry: Entry) {
-  require @covers(entry.key)
   claim @entries.has(old entry)
   claim every kept in old @entries { kept.key == (old entry).key or @entries.has(kept) }
   claim every now in @entries { now == old entry or (old @entries).has(now) }
 
+  if not @covers(entry.key) { panic("a key goes in the page whose range has it") }
   if @find(entry.key) is some(at) {
     @entries[at] = entry
   } else {
@@ -139,10 +144,9 @@ pub fn Page.post(edit self, edit child: Page) {
   claim @entries.size == old @entries.size + 1
   claim every kept in old @entries { @entries.has(kept) }
 
-  link = child.right else panic("a page that has split has a neighbor")
+  link = child.link()
   if @find(link.limit) is not none { panic("the parent already knows of this split") }
 
-  // allow(slow-guard): it only compares the key with the page's two limits.
   @put(Entry { key: link.limit, content: :child(link.page) })
   child.state = :settled
 }

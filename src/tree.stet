@@ -1,0 +1,66 @@
+// The tree's pages in memory, and the steps that change them. This module does no input or output.
+import ./page { Entry, Page, PageId }
+
+// Each half of a split needs two keys, since a branch with only one child counts as empty.
+pub type Capacity = Int where it >= 4, "must be at least 4"
+
+// The unit of change, which happens completely or not at all. The tree is whole after each one.
+pub type Step =
+  | put(leaf: PageId, key: Text, value: Text)
+  | delete(leaf: PageId, key: Text)
+  | split(left: PageId, right: PageId)
+  | post(parent: PageId, left: PageId, right: PageId)
+  | grow(root: PageId, left: PageId, right: PageId)  // This posts the root's split, to a new root.
+
+// All that the tree knows apart from its pages' contents.
+pub data Meta {
+  capacity: Capacity,  // the most keys that a page may have
+  root: PageId = 0,
+  page_count: Size = 1,
+  step_count: Size = 0,
+}
+
+pub type Tree { pub readonly meta: Meta, pages: Map<PageId, Page> }
+
+pub fn Tree.new(capacity: Capacity) -> Tree {
+  Tree { meta: Meta { capacity }, pages: Map.of_pairs([(PageId(0), page.first_leaf())]) }
+}
+
+pub fn Tree.page(self, id: PageId) -> read Page { @pages[id] }
+
+pub fn Tree.is_full(self, current: Page) -> Bool { current.entries.size >= @meta.capacity }
+
+// Returns the number that the next new page should get.
+pub fn Tree.spare_page(self) -> PageId { @meta.page_count }
+
+pub fn Tree.apply(edit self, step: Step) {
+  match step {
+    :put(leaf, key, value) => @pages[leaf].put(Entry { key, content: :value(value) })
+    :delete(leaf, key) => @pages[leaf].delete(key)
+    :split(left, right) => @add_page(right, @pages[left].split(right))
+    :post(parent, left, _) => {
+      var child = @take_page(left)
+      @pages[parent].post(edit child)
+      @pages[left] = child
+    }
+    :grow(root, left, _) => {
+      var above = page.root_above(left, @pages[left].level)
+      above.post(edit @pages[left])
+      @add_page(root, above)
+      @meta.root = root
+    }
+  }
+
+  @meta.step_count += 1
+}
+
+fn Tree.take_page(edit self, id: PageId) -> Page {
+  @pages.swap_remove(id) else panic("a step's pages are in memory")
+}
+
+fn Tree.add_page(edit self, id: PageId, take added: Page) {
+  require id == @meta.page_count
+
+  @meta.page_count += 1
+  @pages[id] = added
+}
