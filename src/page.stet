@@ -12,6 +12,9 @@ pub data Link { limit: Text, page: PageId }
 pub type State =
   | settled
   | splitting  // The parent hasn't been told of the right neighbor yet.
+  | absorbing  // The parent has forgotten the right neighbor, whose range this page will take over.
+  | leaving  // This is that neighbor. It can be read, but not changed.
+  | removed(heir: PageId)  // Only a paused search can land here. The heir has this page's range.
 
 pub type Page {
   pub readonly level: Size,  // Leaves are at level 0.
@@ -21,6 +24,7 @@ pub type Page {
   pub readonly entries: List<Entry>,
   pub state: State,
 }
+  claim is_before(@low, @right)
   claim is_ascending(@entries)
   claim every entry in @entries { @low <= entry.key and is_before(entry.key, @right) }
 
@@ -46,6 +50,11 @@ pub fn root_above(child: PageId, child_level: Size) -> Page {
 }
 
 pub fn Page.is_leaf(self) -> Bool { @level == 0 }
+
+// A branch with only one child has no choice to offer, so it counts as empty.
+pub fn Page.is_empty(self) -> Bool {
+  @entries.size == if @is_leaf() { 0 } else { 1 }
+}
 
 // Returns the link of a page that's known to have a right neighbor.
 pub fn Page.link(self) -> read Link {
@@ -149,4 +158,30 @@ pub fn Page.post(edit self, edit child: Page) {
 
   @put(Entry { key: link.limit, content: :child(link.page) })
   child.state = :settled
+}
+
+// The first half of a removal: this branch forgets `right`, so that only `left` leads to it.
+pub fn Page.detach(edit self, edit left: Page, edit right: Page) {
+  require left.state == :settled and right.state == :settled
+  claim left.state == :absorbing and left.entries == old left.entries
+  claim right.state == :leaving and right.entries == old right.entries
+  claim every kept in old @entries { @entries.has(kept) == (kept.key != right.low) }
+
+  @delete(right.low)
+  left.state = :absorbing
+  right.state = :leaving
+}
+
+// The second half: this page takes over its neighbor's range, along with any keys in it.
+pub fn Page.absorb(edit self, own_id: PageId, edit right: Page) {
+  require @state == :absorbing and right.state == :leaving
+  claim @entries == old @entries + old right.entries
+  claim @low == old @low and @right == old right.right
+  claim @state == :settled and right.state == :removed(own_id)
+
+  if @link().limit != right.low or right.low < @low { panic("the two pages are neighbors") }
+  @entries.append(replace(edit right.entries, []))
+  @right = right.right.take()
+  @state = :settled
+  right.state = :removed(own_id)
 }

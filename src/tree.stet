@@ -11,6 +11,9 @@ pub type Step =
   | split(left: PageId, right: PageId)
   | post(parent: PageId, left: PageId, right: PageId)
   | grow(root: PageId, left: PageId, right: PageId)  // This posts the root's split, to a new root.
+  | detach(parent: PageId, left: PageId, right: PageId)
+  | unlink(left: PageId, right: PageId)
+  | shrink(root: PageId, child: PageId)  // This removes a root that has only one child.
 
 // All that the tree knows apart from its pages' contents.
 pub data Meta {
@@ -30,6 +33,12 @@ pub fn Tree.page(self, id: PageId) -> read Page { @pages[id] }
 
 pub fn Tree.is_full(self, current: Page) -> Bool { current.entries.size >= @meta.capacity }
 
+// Says whether to make one page of two neighbors that have the same parent. It's always the right
+// one that goes, so an empty first child is got rid of by filling it from its neighbor.
+pub fn Tree.should_join(self, left: Page, right: Page) -> Bool {
+  (left.is_empty() or right.is_empty()) and left.entries.size + right.entries.size <= @meta.capacity
+}
+
 // Returns the number that the next new page should get.
 pub fn Tree.spare_page(self) -> PageId { @meta.page_count }
 
@@ -48,6 +57,21 @@ pub fn Tree.apply(edit self, step: Step) {
       above.post(edit @pages[left])
       @add_page(root, above)
       @meta.root = root
+    }
+    :detach(parent, left, right) => {
+      var staying = @take_page(left), leaving = @take_page(right)
+      @pages[parent].detach(edit staying, edit leaving)
+      @pages[left] = staying
+      @pages[right] = leaving
+    }
+    :unlink(left, right) => {
+      var leaving = @take_page(right)
+      @pages[left].absorb(left, edit leaving)
+      @pages[right] = leaving
+    }
+    :shrink(root, child) => {
+      @pages[root].state = :removed(child)
+      @meta.root = child
     }
   }
 

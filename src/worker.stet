@@ -21,13 +21,14 @@ pub fn Request.is_writer(self) -> Bool { self is :put(_, _) | :delete(_) | :tidy
 pub type Event =
   | went_down(from: PageId, to: PageId)
   | went_right(from: PageId, to: PageId)
+  | forwarded(from: PageId, to: PageId)  // It landed on a removed page, and went to its heir.
   | restarted(from: PageId)
   | changed(Step)
   | found(key: Text, value: Text?)  // A delete also ends with this if there's nothing to delete.
   | tidied
 
 // The page that a worker will visit next, and the branch that it came down from. Either may have
-// changed since.
+// changed since, or been removed.
 pub data Place { page: PageId, parent: PageId? }
 
 pub type Worker {
@@ -44,16 +45,22 @@ pub fn Worker.step(edit self, edit tree: Tree) -> Event {
   place = @place else Place { page: tree.meta.root, parent: none }
   event = next_event(@request, place, tree)
   if event is :changed(step) { tree.apply(step) }
-  @move_on(place, event)
+  @move_on(place, event, tree)
   event
 }
 
-fn Worker.move_on(edit self, place: Place, event: Event) {
+fn Worker.move_on(edit self, place: Place, event: Event, tree: Tree) {
   match event {
     :went_down(from, to) => @place = Place { page: to, parent: from }
-    :went_right(_, to) => @place = Place { ..place, page: to }
-    :restarted(_) => @place = none
+    :went_right(_, to) | :forwarded(_, to) => @place = Place { ..place, page: to }
     :changed(:split(_, _) | :post(_, _, _) | :grow(_, _, _)) => @place = place
+    :changed(:detach(_, left, _)) => @place = Place { ..place, page: left }
+    // A removal may have left the parent empty, which the worker will see on its way down again.
+    :restarted(_) | :changed(:unlink(_, _) | :shrink(_, _)) => @place = none
+    :changed(:delete(leaf, key)) if tree.page(leaf).is_empty() => {
+      @request = :tidy(key)
+      @place = place
+    }
     :changed(:put(_, _, _) | :delete(_, _)) | :found(_, _) | :tidied => @is_done = true
   }
 }
@@ -61,10 +68,18 @@ fn Worker.move_on(edit self, place: Place, event: Event) {
 fn next_event(request: Request, place: Place, tree: Tree) -> Event {
   id = place.page
   here = tree.page(id)
-  if request.is_writer() and here.state == :splitting { return complete_split(place, tree) }
+  if here.state is :removed(heir) { return :forwarded(id, heir) }
+  if request.is_writer() and unfinished_work(place, tree) is some(event) { return event }
 
   key = request.key()
   if here.sideways(key) is some(right) { return :went_right(id, right) }
+
+  // A put is about to fill an empty leaf, so it has no reason to remove it.
+  removes_empty = request.is_writer() and not (here.is_leaf() and request is :put(_, _))
+  if removes_empty and here.is_empty() and begin_removal(place, tree) is some(event) {
+    return event
+  }
+
   if not here.is_leaf() { return :went_down(id, here.child_for(key)) }
 
   match request {
@@ -79,24 +94,64 @@ fn next_event(request: Request, place: Place, tree: Tree) -> Event {
 
 fn split(id: PageId, tree: Tree) -> Event { :changed(:split(id, tree.spare_page())) }
 
+// Returns what a writer has to do before it may use this page, if anything.
+fn unfinished_work(place: Place, tree: Tree) -> Event? {
+  here = tree.page(place.page)
+  match here.state {
+    :settled => none
+    :splitting => complete_split(place, tree)
+    :absorbing => :changed(:unlink(place.page, here.link().page))
+    // From the root, the way to a leaving page is through the neighbor that will absorb it.
+    :leaving | :removed(_) => :restarted(place.page)
+  }
+}
+
 fn complete_split(place: Place, tree: Tree) -> Event {
   left = place.page
   right = tree.page(left).link().page
   if left == tree.meta.root { return :changed(:grow(tree.spare_page(), left, right)) }
 
-  parent = settled_parent(place, tree) else return :restarted(left)
-  if tree.is_full(tree.page(parent)) {
-    split(parent, tree)
-  } else {
-    :changed(:post(parent, left, right))
-  }
+  (parent, _) = settled_parent(place, tree) else return :restarted(left)
+  if tree.is_full(tree.page(parent)) { return split(parent, tree) }
+
+  :changed(:post(parent, left, right))
 }
 
-// Returns the branch that the worker came down from, if that's still the page's parent and has no
-// unfinished work of its own. Otherwise the worker has to start again, and so completes that first.
-fn settled_parent(place: Place, tree: Tree) -> PageId? {
+// Returns the next step toward removing an empty page, or none if it has to stay for now.
+fn begin_removal(place: Place, tree: Tree) -> Event? {
+  if place.page == tree.meta.root { return shrink(tree) }
+
+  (parent, at) = settled_parent(place, tree) else return :restarted(place.page)
+  if at > 0 and join_children(parent, at - 1, tree) is some(event) { return event }
+  if at + 1 < tree.page(parent).entries.size { join_children(parent, at, tree) } else { none }
+}
+
+// Returns the next step toward joining the child at this position with the one after it.
+fn join_children(parent: PageId, at: Int, tree: Tree) -> Event? {
+  left = tree.page(parent).child(at)
+  right = tree.page(parent).child(at + 1)
+  for child in [left, right] {
+    if unfinished_work(Place { page: child, parent }, tree) is some(event) { return event }
+  }
+
+  if not tree.should_join(tree.page(left), tree.page(right)) { return none }
+
+  :changed(:detach(parent, left, right))
+}
+
+fn shrink(tree: Tree) -> Event? {
+  root = tree.meta.root
+  if tree.page(root).is_leaf() { return none }
+
+  child = tree.page(root).child(0)
+  unfinished_work(Place { page: child, parent: root }, tree) else :changed(:shrink(root, child))
+}
+
+// Returns the branch that the worker came down from and the page's position in it, if that's still
+// its parent and has no unfinished work. Otherwise the worker has to start again from the root.
+fn settled_parent(place: Place, tree: Tree) -> (PageId, Size)? {
   id = try place.parent
   parent = tree.page(id)
   at = try parent.find(tree.page(place.page).low)
-  if parent.state == :settled and parent.child(at) == place.page { id } else { none }
+  if parent.state == :settled and parent.child(at) == place.page { (id, at) } else { none }
 }

@@ -1,3 +1,4 @@
+import ./page
 import ./helpers { changes, finish, lookup, paused, perform, tree_with }
 
 test "a split, its posting and the put are three steps" {
@@ -34,6 +35,51 @@ test "a full parent is split, and that split is posted first" {
   var tree = tree_with("a b c d e f g h i j")
   expect changes(perform(edit tree, :put("k", "k")))
     == [:split(4, 5), :split(2, 6), :grow(7, 2, 6), :post(6, 4, 5), :put(5, "k", "k")]
+}
+
+test "a delete that empties a page detaches it, and then unlinks it" {
+  var tree = tree_with("a b c d e f g")
+  _ = perform(edit tree, :delete("c"))
+  expect changes(perform(edit tree, :delete("d")))
+    == [:delete(1, "d"), :detach(2, 0, 1), :unlink(0, 1)]
+}
+
+test "the next writer completes a removal, and a paused search goes to the heir" {
+  var tree = tree_with("a b c d e f g")
+  _ = perform(edit tree, :delete("c"))
+  var search = paused(edit tree, :get("c"), 1)
+  _ = paused(edit tree, :delete("d"), 3)
+  expect changes(perform(edit tree, :put("c", "new"))) == [:unlink(0, 1), :put(0, "c", "new")]
+  expect finish(edit search, edit tree) == [:forwarded(1, 0), :found("c", "new")]
+}
+
+test "a paused writer puts nothing in a page that's leaving" {
+  var tree = tree_with("a b c d e f g")
+  _ = perform(edit tree, :delete("c"))
+  var writer = paused(edit tree, :put("c", "new"), 1)
+  _ = paused(edit tree, :delete("d"), 3)
+  expect changes(finish(edit writer, edit tree)) == [:unlink(0, 1), :put(0, "c", "new")]
+}
+
+test "an empty first child takes its neighbor's keys, and a root with one child goes" {
+  var tree = tree_with("a b c d e")
+  _ = perform(edit tree, :delete("a"))
+  expect changes(perform(edit tree, :delete("b")))
+    == [:delete(0, "b"), :detach(2, 0, 1), :unlink(0, 1), :shrink(2, 0)]
+  expect perform(edit tree, :get("e")) == [:found("e", "e")]
+}
+
+test "a tall tree shrinks to one leaf as its keys are deleted" {
+  var tree = Tree.new(4)
+  for number in 0..200 { _ = perform(edit tree, :put(number.zero_pad(3), "")) }
+  expect tree.page(tree.meta.root).level >= 4
+
+  stride = each(1, 199, 77)
+  for number in 0..200 {
+    _ = perform(edit tree, :delete((number * stride % 200).zero_pad(3)))
+  }
+
+  expect tree.page(tree.meta.root) == page.first_leaf()
 }
 
 test "the tree acts as a map" (writes: List<(u8, Bool)>) {
