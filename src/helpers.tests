@@ -1,38 +1,40 @@
 // Ways to set up a tree in memory, and to run workers on it.
+import ./crew { Crew, WorkerId }
 import ./tree { Step, Tree }
-import ./worker { Event, Request, Worker }
+import ./worker { Event, Request }
+
+pub data Bench { tree: Tree, crew: Crew = Crew.new() }
+
+pub fn Bench.step(edit self, id: WorkerId) -> Event { @crew.step(id, edit @tree) }
 
 // Runs a worker to its end, and returns all that it did.
-pub fn finish(edit runner: Worker, edit tree: Tree) -> List<Event> {
+pub fn Bench.finish(edit self, id: WorkerId) -> List<Event> {
   var events = List<Event>()
-  while not runner.is_done { events.push(runner.step(edit tree)) }
+  while @crew.workers.has(id) { events.push(@step(id)) }
   events
 }
 
-pub fn perform(edit tree: Tree, request: Request) -> List<Event> {
-  var runner = Worker.new(request)
-  finish(edit runner, edit tree)
+pub fn Bench.perform(edit self, request: Request) -> List<Event> { @finish(@crew.start(request)) }
+
+// Starts a worker, and pauses it after this many steps.
+pub fn Bench.paused(edit self, request: Request, steps: Int) -> WorkerId {
+  id = @crew.start(request)
+  for _ in 0..steps { _ = @step(id) }
+  id
 }
 
-// Returns a worker that has taken this many steps.
-pub fn paused(edit tree: Tree, request: Request, steps: Int) -> Worker {
-  var runner = Worker.new(request)
-  for _ in 0..steps { _ = runner.step(edit tree) }
-  runner
+pub fn Bench.lookup(edit self, key: Str) -> Text? {
+  some(:found(_, value)) = @perform(:get(key)).last() else panic("a get has an answer")
+  value
 }
 
 pub fn changes(events: [Event]) -> List<Step> {
   events.filter_map(event => if event is :changed(step) { some(copy step) } else { none })
 }
 
-pub fn lookup(edit tree: Tree, key: Str) -> Text? {
-  some(:found(_, value)) = perform(edit tree, :get(key)).last() else panic("a get has an answer")
-  value
-}
-
 // Each page holds up to four keys, and each key is its own value.
-pub fn tree_with(keys: Str) -> Tree {
-  var tree = Tree.new(4)
-  for key in keys.words() { _ = perform(edit tree, :put(key, key)) }
-  tree
+pub fn bench_with(keys: Str) -> Bench {
+  var bench = Bench { tree: Tree.new(4) }
+  for key in keys.words() { _ = bench.perform(:put(key, key)) }
+  bench
 }

@@ -15,12 +15,21 @@ pub type Step =
   | unlink(left: PageId, right: PageId)
   | shrink(root: PageId, child: PageId)  // This removes a root that has only one child.
 
+// Returns the page that this step brings into the tree, if it does.
+pub fn Step.new_page(self) -> PageId? {
+  if self is :split(_, id) | :grow(id, _, _) { id } else { none }
+}
+
+// A removed page, and the tree's step count just before it was removed.
+pub data Removal { page: PageId, step: Size }
+
 // All that the tree knows apart from its pages' contents.
 pub data Meta {
   capacity: Capacity,  // the most keys that a page may have
   root: PageId = 0,
   page_count: Size = 1,
   step_count: Size = 0,
+  free: Deque<Removal> = Deque(),  // oldest first
 }
 
 pub type Tree { pub readonly meta: Meta, pages: Map<PageId, Page> }
@@ -39,8 +48,13 @@ pub fn Tree.should_join(self, left: Page, right: Page) -> Bool {
   (left.is_empty() or right.is_empty()) and left.entries.size + right.entries.size <= @meta.capacity
 }
 
-// Returns the number that the next new page should get.
-pub fn Tree.spare_page(self) -> PageId { @meta.page_count }
+// Returns the number that the next new page should get. `horizon` is the step count at which the
+// oldest worker left the root, so that worker may still land on any page that was removed since.
+pub fn Tree.spare_page(self, horizon: Size) -> PageId {
+  if @meta.free.first() is some(oldest) and oldest.step < horizon { return oldest.page }
+
+  @meta.page_count
+}
 
 pub fn Tree.apply(edit self, step: Step) {
   match step {
@@ -68,10 +82,12 @@ pub fn Tree.apply(edit self, step: Step) {
       var leaving = @take_page(right)
       @pages[left].absorb(left, edit leaving)
       @pages[right] = leaving
+      @retire(right)
     }
     :shrink(root, child) => {
       @pages[root].state = :removed(child)
       @meta.root = child
+      @retire(root)
     }
   }
 
@@ -83,8 +99,15 @@ fn Tree.take_page(edit self, id: PageId) -> Page {
 }
 
 fn Tree.add_page(edit self, id: PageId, take added: Page) {
-  require id == @meta.page_count
+  if id == @meta.page_count {
+    @meta.page_count += 1
+  } else if @meta.free.pop_front()?.page != id {
+    panic("a new page is added at the end, or takes the place of the oldest free one")
+  }
 
-  @meta.page_count += 1
   @pages[id] = added
+}
+
+fn Tree.retire(edit self, id: PageId) {
+  @meta.free.push_back(Removal { page: id, step: @meta.step_count })
 }

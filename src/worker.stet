@@ -1,6 +1,6 @@
 // One request on its way through the tree. It holds no lock, so between any two of its steps it can
 // be paused or killed, and others can change the pages that it's about to visit.
-import ./page { PageId }
+import ./page { Page, PageId }
 import ./tree { Step, Tree }
 
 pub type Request =
@@ -27,9 +27,13 @@ pub type Event =
   | found(key: Text, value: Text?)  // A delete also ends with this if there's nothing to delete.
   | tidied
 
+pub fn Event.new_page(self) -> PageId? {
+  if self is :changed(step) { step.new_page() } else { none }
+}
+
 // The page that a worker will visit next, and the branch that it came down from. Either may have
-// changed since, or been removed.
-pub data Place { page: PageId, parent: PageId? }
+// changed since, or been removed. `since` is the tree's step count when it last left the root.
+pub data Place { page: PageId, parent: PageId?, since: Size }
 
 pub type Worker {
   pub readonly request: Request,
@@ -39,11 +43,13 @@ pub type Worker {
 
 pub fn Worker.new(take request: Request) -> Worker { Worker { request } }
 
-pub fn Worker.step(edit self, edit tree: Tree) -> Event {
+// `horizon` is the earliest `since` of any worker, this one included.
+pub fn Worker.step(edit self, edit tree: Tree, horizon: Size) -> Event {
   require not @is_done
+  claim if result.new_page() is some(added) { added == (old tree).spare_page(horizon) }
 
-  place = @place else Place { page: tree.meta.root, parent: none }
-  event = next_event(@request, place, tree)
+  place = @place else Place { page: tree.meta.root, parent: none, since: tree.meta.step_count }
+  event = View { tree, spare: tree.spare_page(horizon) }.next_event(@request, place)
   if event is :changed(step) { tree.apply(step) }
   @move_on(place, event, tree)
   event
@@ -51,7 +57,7 @@ pub fn Worker.step(edit self, edit tree: Tree) -> Event {
 
 fn Worker.move_on(edit self, place: Place, event: Event, tree: Tree) {
   match event {
-    :went_down(from, to) => @place = Place { page: to, parent: from }
+    :went_down(from, to) => @place = Place { ..place, page: to, parent: from }
     :went_right(_, to) | :forwarded(_, to) => @place = Place { ..place, page: to }
     :changed(:split(_, _) | :post(_, _, _) | :grow(_, _, _)) => @place = place
     :changed(:detach(_, left, _)) => @place = Place { ..place, page: left }
@@ -65,26 +71,31 @@ fn Worker.move_on(edit self, place: Place, event: Event, tree: Tree) {
   }
 }
 
-fn next_event(request: Request, place: Place, tree: Tree) -> Event {
+// What a worker decides its next step from. `spare` is the number that a new page would get.
+type View { tree: read Tree, spare: PageId }
+
+fn View.page(self, id: PageId) -> read Page { @tree.page(id) }
+
+fn View.next_event(self, request: Request, place: Place) -> Event {
+  claim if result.new_page() is some(added) { added == @spare }
+
   id = place.page
-  here = tree.page(id)
+  here = @page(id)
   if here.state is :removed(heir) { return :forwarded(id, heir) }
-  if request.is_writer() and unfinished_work(place, tree) is some(event) { return event }
+  if request.is_writer() and @unfinished_work(place) is some(event) { return event }
 
   key = request.key()
   if here.sideways(key) is some(right) { return :went_right(id, right) }
 
   // A put is about to fill an empty leaf, so it has no reason to remove it.
   removes_empty = request.is_writer() and not (here.is_leaf() and request is :put(_, _))
-  if removes_empty and here.is_empty() and begin_removal(place, tree) is some(event) {
-    return event
-  }
+  if removes_empty and here.is_empty() and @begin_removal(place) is some(event) { return event }
 
   if not here.is_leaf() { return :went_down(id, here.child_for(key)) }
 
   match request {
     :get(_) => :found(key, here.find(key).map(at => Text(here.value(at))))
-    :put(_, _) if tree.is_full(here) and here.find(key) is none => split(id, tree)
+    :put(_, _) if @tree.is_full(here) and here.find(key) is none => @split(id)
     :put(_, value) => :changed(:put(id, key, value))
     :delete(_) if here.find(key) is none => :found(key, none)
     :delete(_) => :changed(:delete(id, key))
@@ -92,66 +103,66 @@ fn next_event(request: Request, place: Place, tree: Tree) -> Event {
   }
 }
 
-fn split(id: PageId, tree: Tree) -> Event { :changed(:split(id, tree.spare_page())) }
+fn View.split(self, id: PageId) -> Event { :changed(:split(id, @spare)) }
 
 // Returns what a writer has to do before it may use this page, if anything.
-fn unfinished_work(place: Place, tree: Tree) -> Event? {
-  here = tree.page(place.page)
+fn View.unfinished_work(self, place: Place) -> Event? {
+  here = @page(place.page)
   match here.state {
     :settled => none
-    :splitting => complete_split(place, tree)
+    :splitting => @complete_split(place)
     :absorbing => :changed(:unlink(place.page, here.link().page))
     // From the root, the way to a leaving page is through the neighbor that will absorb it.
     :leaving | :removed(_) => :restarted(place.page)
   }
 }
 
-fn complete_split(place: Place, tree: Tree) -> Event {
+fn View.complete_split(self, place: Place) -> Event {
   left = place.page
-  right = tree.page(left).link().page
-  if left == tree.meta.root { return :changed(:grow(tree.spare_page(), left, right)) }
+  right = @page(left).link().page
+  if left == @tree.meta.root { return :changed(:grow(@spare, left, right)) }
 
-  (parent, _) = settled_parent(place, tree) else return :restarted(left)
-  if tree.is_full(tree.page(parent)) { return split(parent, tree) }
+  (parent, _) = @settled_parent(place) else return :restarted(left)
+  if @tree.is_full(@page(parent)) { return @split(parent) }
 
   :changed(:post(parent, left, right))
 }
 
 // Returns the next step toward removing an empty page, or none if it has to stay for now.
-fn begin_removal(place: Place, tree: Tree) -> Event? {
-  if place.page == tree.meta.root { return shrink(tree) }
+fn View.begin_removal(self, place: Place) -> Event? {
+  if place.page == @tree.meta.root { return @shrink(place) }
 
-  (parent, at) = settled_parent(place, tree) else return :restarted(place.page)
-  if at > 0 and join_children(parent, at - 1, tree) is some(event) { return event }
-  if at + 1 < tree.page(parent).entries.size { join_children(parent, at, tree) } else { none }
+  (parent, at) = @settled_parent(place) else return :restarted(place.page)
+  if at > 0 and @join_children(place, parent, at - 1) is some(event) { return event }
+  if at + 1 < @page(parent).entries.size { @join_children(place, parent, at) } else { none }
 }
 
 // Returns the next step toward joining the child at this position with the one after it.
-fn join_children(parent: PageId, at: Int, tree: Tree) -> Event? {
-  left = tree.page(parent).child(at)
-  right = tree.page(parent).child(at + 1)
+fn View.join_children(self, place: Place, parent: PageId, at: Int) -> Event? {
+  left = @page(parent).child(at)
+  right = @page(parent).child(at + 1)
   for child in [left, right] {
-    if unfinished_work(Place { page: child, parent }, tree) is some(event) { return event }
+    if @unfinished_work(Place { ..place, page: child }) is some(event) { return event }
   }
 
-  if not tree.should_join(tree.page(left), tree.page(right)) { return none }
+  if not @tree.should_join(@page(left), @page(right)) { return none }
 
   :changed(:detach(parent, left, right))
 }
 
-fn shrink(tree: Tree) -> Event? {
-  root = tree.meta.root
-  if tree.page(root).is_leaf() { return none }
+fn View.shrink(self, place: Place) -> Event? {
+  root = @tree.meta.root
+  if @page(root).is_leaf() { return none }
 
-  child = tree.page(root).child(0)
-  unfinished_work(Place { page: child, parent: root }, tree) else :changed(:shrink(root, child))
+  child = @page(root).child(0)
+  @unfinished_work(Place { ..place, page: child, parent: root }) else :changed(:shrink(root, child))
 }
 
 // Returns the branch that the worker came down from and the page's position in it, if that's still
 // its parent and has no unfinished work. Otherwise the worker has to start again from the root.
-fn settled_parent(place: Place, tree: Tree) -> (PageId, Size)? {
+fn View.settled_parent(self, place: Place) -> (PageId, Size)? {
   id = try place.parent
-  parent = tree.page(id)
-  at = try parent.find(tree.page(place.page).low)
+  parent = @page(id)
+  at = try parent.find(@page(place.page).low)
   if parent.state == :settled and parent.child(at) == place.page { (id, at) } else { none }
 }
