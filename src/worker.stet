@@ -5,17 +5,22 @@ import ./tree { Step, Tree }
 
 pub type Request =
   | get(key: Text)
+  | scan(from: Text, before: Text?)
   | put(key: Text, value: Text)
   | delete(key: Text)
   | tidy(key: Text)  // Completes what's unfinished on the way to the key, as every writer does.
 
 pub fn Request.key(self) -> Str {
   match self {
-    :get(key) | :put(key, _) | :delete(key) | :tidy(key) => key
+    :get(key) | :scan(key, _) | :put(key, _) | :delete(key) | :tidy(key) => key
   }
 }
 
 pub fn Request.is_writer(self) -> Bool { self is :put(_, _) | :delete(_) | :tidy(_) }
+
+// What a scan read from one leaf: all that the tree then had in this range of keys. `next` is none
+// for the scan's last leaf.
+pub data Batch { from: Text, before: Text?, rows: List<(Text, Text)>, next: PageId? }
 
 // What a worker did in one step.
 pub type Event =
@@ -25,6 +30,7 @@ pub type Event =
   | restarted(from: PageId)
   | changed(Step)
   | found(key: Text, value: Text?)  // A delete also ends with this if there's nothing to delete.
+  | scanned(Batch)
   | tidied
 
 pub fn Event.new_page(self) -> PageId? {
@@ -67,7 +73,12 @@ fn Worker.move_on(edit self, place: Place, event: Event, tree: Tree) {
       @request = :tidy(key)
       @place = place
     }
-    :changed(:put(_, _, _) | :delete(_, _)) | :found(_, _) | :tidied => @is_done = true
+    :scanned(Batch { before: some(limit), next: some(next), .. }) => {
+      if edit @request is :scan(from, _) { from = limit }
+      @place = Place { ..place, page: next }
+    }
+    :changed(:put(_, _, _) | :delete(_, _)) | :found(_, _) | :scanned(_) | :tidied =>
+      @is_done = true
   }
 }
 
@@ -95,12 +106,26 @@ fn View.next_event(self, request: Request, place: Place) -> Event {
 
   match request {
     :get(_) => :found(key, here.find(key).map(at => Text(here.value(at))))
+    :scan(_, before) => :scanned(read_batch(here, key, before))
     :put(_, _) if @tree.is_full(here) and here.find(key) is none => @split(id)
     :put(_, value) => :changed(:put(id, key, value))
     :delete(_) if here.find(key) is none => :found(key, none)
     :delete(_) => :changed(:delete(id, key))
     :tidy(_) => :tidied
   }
+}
+
+// A scan remembers a key and not a position, so it doesn't matter if keys move while it's paused.
+fn read_batch(leaf: Page, from: Str, before: Text?) -> Batch {
+  end = if before is some(limit) { leaf.position(limit) } else { leaf.entries.size }
+  var rows = List<(Text, Text)>()
+  for at in leaf.position(from)..end { rows.push((leaf.entries[at].key, leaf.value(at))) }
+
+  if leaf.right is some(link) and not (before is some(limit) and limit <= link.limit) {
+    return Batch { from, before: link.limit, rows, next: link.page }
+  }
+
+  Batch { from, before, rows, next: none }
 }
 
 fn View.split(self, id: PageId) -> Event { :changed(:split(id, @spare)) }

@@ -79,6 +79,31 @@ test "a tall tree shrinks to one leaf as its keys are deleted" {
   expect bench.tree.page(bench.tree.meta.root) == page.first_leaf()
 }
 
+fn scanned_keys(events: [Event]) -> Text {
+  var keys = List<Text>()
+  for event in events {
+    if event is :scanned(batch) { keys.append(batch.rows.map(((key, _)) => copy key)) }
+  }
+
+  keys.join(" ")
+}
+
+test "a scan reads from its first key, and stops before its last" {
+  var bench = bench_with("a b c d e f g h")
+  expect scanned_keys(bench.perform(:scan("", none))) == "a b c d e f g h"
+  expect scanned_keys(bench.perform(:scan("b", "e"))) == "b c d"
+  expect scanned_keys(bench.perform(:scan("cc", "ff"))) == "d e f"
+  expect scanned_keys(bench.perform(:scan("f", "b"))) == ""
+}
+
+test "a paused scan finds keys that have moved to the left, and repeats none" {
+  var bench = bench_with("a b c d e f g h")
+  scan = bench.paused(:scan("", none), 2)  // It has read a and b.
+  for key in ["a", "b"] { _ = bench.perform(:delete(key)) }
+  _ = bench.perform(:put("a", "again"))
+  expect scanned_keys(bench.finish(scan)) == "c d e f g h"
+}
+
 test "the tree acts as a map" (writes: List<(u8, Bool)>) {
   var bench = bench_with(""), model = Map<Text, Text>()
   for index, (number, is_put) in writes {
