@@ -1,4 +1,5 @@
 // Ways to set up a tree in memory, and to run workers on it.
+import ./audit { Survey }
 import ./crew { Crew, WorkerId }
 import ./tree { Step, Tree }
 import ./worker { Event, Request }
@@ -37,4 +38,8 @@ pub fn bench_with(keys: Str) -> Bench {
   var bench = Bench { tree: Tree.new(4) }
   for key in keys.words() { _ = bench.perform(:put(key, key)) }
   bench
+}
+
+pub fn Bench.survey(self) -> Survey {
+  audit.survey(@tree.meta, id => @tree.page(id), (_, _) => {})
 }

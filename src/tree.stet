@@ -32,6 +32,12 @@ pub data Meta {
   free: Deque<Removal> = Deque(),  // oldest first
 }
 
+// Says whether to make one page of two neighbors that have the same parent. It's always the right
+// one that goes, so an empty first child is got rid of by filling it from its neighbor.
+pub fn Meta.should_join(self, left: Page, right: Page) -> Bool {
+  (left.is_empty() or right.is_empty()) and left.entries.size + right.entries.size <= @capacity
+}
+
 pub type Tree { pub readonly meta: Meta, pages: Map<PageId, Page> }
 
 pub fn Tree.new(capacity: Capacity) -> Tree {
@@ -41,12 +47,6 @@ pub fn Tree.new(capacity: Capacity) -> Tree {
 pub fn Tree.page(self, id: PageId) -> read Page { @pages[id] }
 
 pub fn Tree.is_full(self, current: Page) -> Bool { current.entries.size >= @meta.capacity }
-
-// Says whether to make one page of two neighbors that have the same parent. It's always the right
-// one that goes, so an empty first child is got rid of by filling it from its neighbor.
-pub fn Tree.should_join(self, left: Page, right: Page) -> Bool {
-  (left.is_empty() or right.is_empty()) and left.entries.size + right.entries.size <= @meta.capacity
-}
 
 // Returns the number that the next new page should get. `horizon` is the step count at which the
 // oldest worker left the root, so that worker may still land on any page that was removed since.

@@ -170,7 +170,7 @@ fn View.join_children(self, place: Place, parent: PageId, at: Int) -> Event? {
     if @unfinished_work(Place { ..place, page: child }) is some(event) { return event }
   }
 
-  if not @tree.should_join(@page(left), @page(right)) { return none }
+  if not @tree.meta.should_join(@page(left), @page(right)) { return none }
 
   :changed(:detach(parent, left, right))
 }
