@@ -1,0 +1,131 @@
+import random
+import ./crew { WorkerId }
+import ./helpers { Bench, bench_with }
+import ./worker { Request }
+
+// A tree whose every step is watched.
+data Game { bench: Bench, referee: Referee }
+
+fn game_with(keys: Str, deleted: Str = "") -> Game {
+  var bench = bench_with(keys), committed = SortedMap<Text, Text>()
+  for key in keys.words() { _ = committed.put(key, key) }
+  for key in deleted.words() {
+    _ = bench.perform(:delete(key))
+    _ = committed.remove(key)
+  }
+
+  Game { referee: Referee.new(committed, bench.survey()), bench }
+}
+
+fn Game.step(edit self, id: WorkerId) {
+  event = @bench.step(id)
+  @referee.observe(event, @bench.crew)
+  if event is :changed(_) {
+    @referee.check_survey(@bench.survey())
+    for key in @referee.committed.keys() {
+      expect @bench.lookup(key) == @referee.committed.get(key)
+    }
+  }
+}
+
+fn Game.fingerprint(self) -> Text {
+  meta = @bench.tree.meta
+  var text = "{meta.root} {meta.free.map(removal => removal)}"
+  for id in 0..meta.page_count {
+    here = @bench.tree.page(id)
+    text.add("{here.state} {here.right?.page else -1} {here.entries}")
+  }
+
+  for id in @bench.crew.workers.keys().sorted() {
+    runner = @bench.crew.workers[id]
+    text.add("{id} {runner.request.key()} {runner.request is :tidy(_)}")
+    if runner.place is some(place) {
+      text.add("{place.page} {place.parent else -1} {place.since}")
+    }
+  }
+
+  text
+}
+
+// However the others were left, a worker neither waits for them nor goes round in circles.
+fn expect_to_end_alone(take bench: Bench, id: WorkerId) {
+  for _ in 0..100 {
+    if bench.crew.workers.has(id) { _ = bench.step(id) }
+  }
+
+  expect not bench.crew.workers.has(id)
+}
+
+// Tries every order of the workers' steps, with any of them killed at any point.
+fn explore(take start: Game, requests: [Request]) {
+  for request in requests { _ = start.bench.crew.start(request) }
+  var seen = Set<Text>(), waiting: List<Game> = [start]
+  while waiting.pop() is some(game) {
+    for id, _ in game.bench.crew.workers {
+      expect_to_end_alone(game.bench, id)
+      var stepped = copy game, killed = copy game
+      stepped.step(id)
+      killed.bench.crew.kill(id)
+      for next in take [stepped, killed] {
+        fingerprint = next.fingerprint()
+        if not seen.has(fingerprint) {
+          seen.add(fingerprint)
+          waiting.push(next)
+        }
+      }
+    }
+  }
+}
+
+test "every interleaving of two writers who split the root, and a search" {
+  explore(game_with("a b c d"), [:put("e", "1"), :put("aa", "2"), :get("d")])
+}
+
+test "every interleaving of a split that climbs to the root, a delete and a scan" {
+  explore(game_with("a b c d e f g h i j"), [:put("k", "1"), :delete("j"), :scan("e", none)])
+}
+
+test "every interleaving of a removal, a split that wants its page, and a search" {
+  explore(game_with("a b c d e f g h", deleted: "c"), [:delete("d"), :put("i", "1"), :get("d")])
+}
+
+test "every interleaving of two removals that shrink the root, and a put" {
+  explore(game_with("a b c d e f g", deleted: "a c"), [:delete("b"), :delete("d"), :put("c", "1")])
+}
+
+test "every interleaving of a branch's removal, a put and a scan" {
+  explore(game_with("a b c d e f g h i j k", deleted: "a b c"), [
+    :delete("d"),
+    :put("b", "1"),
+    :scan("", "g"),
+  ])
+}
+
+test "many workers, some of them killed, keep every promise" (seed: u32) {
+  var game = game_with(""), rng = random.new(seed)
+  for turn in 0..1500 {
+    if game.bench.crew.workers.size < 6 {
+      key = "{rng.below(60)}"
+      is_growing = turn % 750 < 400
+      _ = game.bench.crew.start(match rng.below(10) {
+        0 => :get(key)
+        1 => :scan(key, none)
+        else => if is_growing { :put(key, "{turn}") } else { :delete(key) }
+      })
+    }
+
+    // The first worker seldom gets a turn, so much changes while it's paused.
+    ids = game.bench.crew.workers.keys()
+    id = ids[max(rng.below(ids.size), rng.below(ids.size))]
+    if rng.below(30) == 0 { game.bench.crew.kill(id) } else { game.step(id) }
+  }
+}
+
+test "the referee objects to each broken promise" {
+  var game = game_with("a b c d e")
+  _ = game.bench.paused(:get("e"), 1)
+  workers = game.bench.crew
+  expect game.referee.observe(:found("a", none), workers) fails Violation.wrong_answer("a")
+  expect game.referee.observe(:changed(:post(2, 0, 1)), workers) fails Violation.not_posted_once(1)
+  expect game.referee.observe(:changed(:split(0, 1)), workers) fails Violation.reused_early(1)
+}
