@@ -1,0 +1,53 @@
+import system { FakeDisk }
+
+with Fs, Disk, FileInfo, FileControl = FakeDisk.new()
+
+fn log_with(records: [Str]) -> List<u8> {
+  restart("log", "checkpoint")
+  var writer = Writer.open("log")
+  for record in records { writer.add(record) }
+  io.read("log")
+}
+
+fn records_in(file: [u8]) -> Text {
+  parse(file).records.map(record => record.utf8_lossy()).join(" ")
+}
+
+// The last record of these logs, "three", takes this many bytes.
+const last_frame_size = header_size + 5
+
+test "records read back in order, and survive a power cut" {
+  _ = log_with(["one", "two", "three"])
+  Disk.restart(each(0..10))
+  file = io.read("log")
+  expect parse(file).checkpoint == "checkpoint".bytes and records_in(file) == "one two three"
+}
+
+test "a log is bare only if nothing follows its checkpoint" {
+  expect parse(log_with([])).is_bare
+  expect not parse(log_with([]) + [0]).is_bare and not parse(log_with(["one"])).is_bare
+}
+
+test "a last record that's cut short, or ends in zeros, is left out" {
+  file = log_with(["one", "two", "three"])
+  for lost in 1..=last_frame_size {
+    kept = copy file[..file.size - lost]
+    expect records_in(kept) == "one two"
+    expect records_in(kept + List.filled(lost, u8(0))) == "one two"
+  }
+}
+
+test "a changed byte anywhere before the last record is reported" {
+  file = log_with(["one", "two", "three"])
+  for at in 0..file.size - last_frame_size {
+    var changed = copy file
+    changed[at] ^= 0x10
+    expect parse(changed) fails Damaged { .. }
+  }
+}
+
+test "a record that's left over from an older log isn't read" {
+  older = log_with(["one"])
+  newer = log_with([])
+  expect records_in(concat([newer, older[newer.size..]])) == ""
+}
