@@ -66,6 +66,14 @@ test "an empty first child takes its neighbor's keys, and a root with one child 
   expect bench.perform(:get("e")) == [:found("e", "e")]
 }
 
+test "a split isn't posted to a parent that was removed while its writer was paused" {
+  var bench = bench_with("a b c d e")
+  writer = bench.paused(:put("a", "new"), 1)
+  for key in ["a", "b"] { _ = bench.perform(:delete(key)) }
+  for key in ["f", "g", "ca", "cb"] { _ = bench.perform(:put(key, key)) }
+  expect changes(bench.finish(writer)) == [:split(0, 5), :post(4, 0, 5), :put(0, "a", "new")]
+}
+
 test "a tall tree shrinks to one leaf as its keys are deleted" {
   var bench = bench_with("")
   for number in 0..200 { _ = bench.perform(:put(number.zero_pad(3), "")) }
