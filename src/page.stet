@@ -1,4 +1,5 @@
 // One page of the tree, and the changes that can be made to it.
+import bytes { Bytes }
 
 pub type PageId = Size
 
@@ -36,6 +37,43 @@ spec fn is_ascending(entries: [Entry]) -> Bool {
 
 spec fn is_before(key: Str, right: Link?) -> Bool {
   if right is some(link) { key < link.limit } else { true }
+}
+
+// A page as it's saved. Reading one back checks its keys' order in one pass, where testing the
+// claims as they're written would compare every two keys.
+pub data SavedPage { level: Size, low: Text, right: Link?, entries: List<Entry>, state: State }
+
+pub Page is Bytes { is_saved = true }
+
+pub Page is StandIn {
+  fn stand_in(self) -> SavedPage {
+    SavedPage { level: @level, low: @low, right: @right, entries: @entries, state: @state }
+  }
+
+  fn from_stand_in(take saved: SavedPage) -> Page? {
+    SavedPage { level, low, right, entries, state } = take saved
+    if not is_in_order(low, entries, right) { return none }
+
+    Page { level, low, right, entries, state }
+  }
+}
+
+fn is_in_order(low: Str, entries: [Entry], right: Link?) -> Bool {
+  claim if result { is_before(low, right) and is_ascending(entries) }
+  claim if result {
+    every entry in entries { low <= entry.key and is_before(entry.key, right) }
+  }
+
+  for at in 1..entries.size {
+    invariant is_ascending(entries[..min(at, entries.size)])
+
+    if entries[at - 1].key >= entries[at].key { return false }
+  }
+
+  if entries.first() is some(first) and first.key < low { return false }
+
+  link = right else return true
+  low < link.limit and not (entries.last() is some(last) and last.key >= link.limit)
 }
 
 // The root of an empty tree.
