@@ -28,7 +28,7 @@ spec fn is_out_of_reach(id: PageId, tree: Tree, workers: Map<WorkerId, Worker>) 
 
 // Lets a worker take one step. After its last, it's no longer in `workers`.
 pub fn Crew.step(edit self, id: WorkerId, edit tree: Tree) -> Event {
-  claim if result.new_page() is some(added) {
+  claim if succeeds and result.new_page() is some(added) {
     added == (old tree).meta.page_count or is_out_of_reach(added, old tree, old @workers)
   }
 

@@ -1,4 +1,5 @@
 // The tree's pages in memory, and the steps that change them. This module does no input or output.
+import bytes { Bytes }
 import ./page { Entry, Page, PageId }
 
 // Each half of a split needs two keys, since a branch with only one child counts as empty.
@@ -14,6 +15,17 @@ pub type Step =
   | detach(parent: PageId, left: PageId, right: PageId)
   | unlink(left: PageId, right: PageId)
   | shrink(root: PageId, child: PageId)  // This removes a root that has only one child.
+
+pub Step is Bytes { is_saved = true }
+
+// Returns the pages that are already in the tree, and that this step changes.
+fn Step.changed_pages(self) -> List<PageId> {
+  match self {
+    :put(id, _, _) | :delete(id, _) | :split(id, _) | :grow(_, id, _) | :shrink(id, _) => [id]
+    :post(first, second, _) | :unlink(first, second) => [first, second]
+    :detach(parent, left, right) => [parent, left, right]
+  }
+}
 
 // Returns the page that this step brings into the tree, if it does.
 pub fn Step.new_page(self) -> PageId? {
@@ -38,13 +50,38 @@ pub fn Meta.should_join(self, left: Page, right: Page) -> Bool {
   (left.is_empty() or right.is_empty()) and left.entries.size + right.entries.size <= @capacity
 }
 
-pub type Tree { pub readonly meta: Meta, pages: Map<PageId, Page> }
+// A call that fails with this has changed nothing. Load the page, and make the call again.
+pub data NotInMemory { page: PageId }
 
-pub fn Tree.new(capacity: Capacity) -> Tree {
-  Tree { meta: Meta { capacity }, pages: Map.of_pairs([(PageId(0), page.first_leaf())]) }
+pub type Tree {
+  pub readonly meta: Meta,
+  pages: Map<PageId, Page> = Map(),
+  pub readonly unsaved: Set<PageId> = Set(),
 }
 
-pub fn Tree.page(self, id: PageId) -> read Page { @pages[id] }
+pub fn Tree.new(capacity: Capacity) -> Tree {
+  var tree = Tree { meta: Meta { capacity } }
+  tree.pages[0] = page.first_leaf()
+  tree.unsaved.add(0)
+  tree
+}
+
+// A tree that was saved earlier, with none of its pages in memory yet.
+pub fn Tree.resume(take meta: Meta) -> Tree { Tree { meta } }
+
+pub fn Tree.page(self, id: PageId) -> read Page {
+  @pages.get(id) else fail NotInMemory { page: id }
+}
+
+pub fn Tree.load(edit self, id: PageId, take saved: Page) {
+  require not @pages.has(id)
+
+  @pages[id] = saved
+}
+
+pub fn Tree.mark_saved(edit self) { @unsaved.clear() }
+
+pub fn Tree.unload_saved(edit self) { @pages.retain((id, _) => @unsaved.has(id)) }
 
 pub fn Tree.is_full(self, current: Page) -> Bool { current.entries.size >= @meta.capacity }
 
@@ -57,6 +94,12 @@ pub fn Tree.spare_page(self, horizon: Size) -> PageId {
 }
 
 pub fn Tree.apply(edit self, step: Step) {
+  claim if fails { identical(self, old self) }
+
+  changed = step.changed_pages()
+  for id in changed { _ = @page(id) }
+  @unsaved.extend(changed)
+
   match step {
     :put(leaf, key, value) => @pages[leaf].put(Entry { key, content: :value(value) })
     :delete(leaf, key) => @pages[leaf].delete(key)
@@ -106,6 +149,7 @@ fn Tree.add_page(edit self, id: PageId, take added: Page) {
   }
 
   @pages[id] = added
+  @unsaved.add(id)
 }
 
 fn Tree.retire(edit self, id: PageId) {

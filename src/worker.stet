@@ -52,7 +52,7 @@ pub fn Worker.new(take request: Request) -> Worker { Worker { request } }
 // `horizon` is the earliest `since` of any worker, this one included.
 pub fn Worker.step(edit self, edit tree: Tree, horizon: Size) -> Event {
   require not @is_done
-  claim if result.new_page() is some(added) { added == (old tree).spare_page(horizon) }
+  claim if succeeds and result.new_page() is some(added) { added == (old tree).spare_page(horizon) }
 
   place = @place else Place { page: tree.meta.root, parent: none, since: tree.meta.step_count }
   event = View { tree, spare: tree.spare_page(horizon) }.next_event(@request, place)
@@ -88,7 +88,7 @@ type View { tree: read Tree, spare: PageId }
 fn View.page(self, id: PageId) -> read Page { @tree.page(id) }
 
 fn View.next_event(self, request: Request, place: Place) -> Event {
-  claim if result.new_page() is some(added) { added == @spare }
+  claim if succeeds and result.new_page() is some(added) { added == @spare }
 
   id = place.page
   here = @page(id)

@@ -1,0 +1,204 @@
+// The storage engine: a tree in a folder, with the workers that are under way on it.
+//
+// A step is made durable by adding it to the log. A checkpoint saves the pages that have changed,
+// and then starts a new log. Recovery replays the log's steps and does nothing else, so a split or
+// a removal that was unfinished stays so until a writer comes across it.
+import bytes { Bytes }
+import io
+import ./audit { Survey }
+import ./crew { Crew, WorkerId }
+import ./log { Damaged }
+import ./page { Page, PageId }
+import ./page_file { Location, Space }
+import ./tree { Capacity, Meta, NotInMemory, Step, Tree }
+import ./worker { Event, Request }
+
+// When this many bytes have been read or changed, the pages in memory are saved and dropped.
+const default_budget = 64 << 20
+
+// `locations` is indexed by page, and is empty until the first page is saved.
+data Checkpoint { meta: Meta, locations: List<Location> }
+
+Checkpoint is Bytes { is_saved = true }
+
+pub type Access = read_only | read_write
+
+pub type Store {
+  folder: Path,
+  lock: io.Lock,
+  pages: io.File,
+  locations: List<Location>,
+  pub readonly tree: Tree,
+  pub readonly crew: Crew = Crew.new(),
+  writer: log.Writer? = none,  // none if the store is read-only, or once a write has failed
+  unsynced: List<Step> = [],
+  budget: Size,
+  spent: Size = 0,
+}
+
+pub fn create(folder: Path, capacity: Capacity) {
+  io.make_folders(folder)
+  _lock = io.lock("{folder}/")
+
+  // An empty page file is all that an interrupted call can leave behind.
+  has_pages = io.stat("{folder}/pages") is some(stat) and stat.size > 0
+  if has_pages or io.exists("{folder}/log") { fail io.error(folder, :exists) }
+
+  _ = io.open_to_write("{folder}/pages")
+  log.restart("{folder}/log", bytes.encode(Checkpoint { meta: Meta { capacity }, locations: [] }))
+}
+
+// Waits until no other process is writing, and to write, until none is reading either.
+pub fn Store.open(take folder: Path, access: Access, budget: Size = default_budget) -> Store {
+  lock = io.lock("{folder}/", shared: access == :read_only)
+  file = io.read("{folder}/log")
+  contents = log.parse(file)
+  Checkpoint { meta, locations } = bytes.try_decode<Checkpoint>(contents.checkpoint)
+    else fail Damaged { what: "the checkpoint makes no sense" }
+  tree = if locations.is_empty() { Tree.new(meta.capacity) } else { Tree.resume(meta) }
+  pages = match access {
+    :read_only => io.open("{folder}/pages")
+    :read_write => io.open_to_write("{folder}/pages", create: false)
+  }
+
+  var store = Store { folder, lock, pages, locations, tree, budget }
+  for record in contents.records { store.replay(record) }
+  if access == :read_write { store.begin_writing(contents.is_bare) }
+  store
+}
+
+fn Store.replay(edit self, record: [u8]) {
+  steps = bytes.try_decode<List<Step>>(record) else fail Damaged { what: "a step makes no sense" }
+  for step in steps { @with_pages((edit tree, edit _) => tree.apply(step)) }
+}
+
+fn Store.begin_writing(edit self, is_log_bare: Bool) {
+  // The last run may have died just after it renamed the log. If the old log came back after a
+  // power cut, it would need blocks that this run takes for free.
+  io.sync(@folder)
+  if is_log_bare { @writer = log.Writer.open("{@folder}/log") } else { @save_checkpoint() }
+}
+
+// Calls `action` again and again, until every page that it asks for is in memory.
+fn Store.with_pages<T: Owned>(
+  edit self,
+  action: fn(edit Tree, edit Crew) -> T fails NotInMemory,
+) -> T {
+  loop {
+    return action(edit @tree, edit @crew) catch missing {
+      @tree.load(missing.page, @read_saved(missing.page))
+      @spent += @locations[missing.page].size
+      continue
+    }
+  }
+}
+
+fn Store.read_saved(self, id: PageId) -> Page { page_file.read_page(@pages, id, @locations[id]) }
+
+pub fn Store.start(edit self, take request: Request) -> WorkerId {
+  require @writer is not none or not request.is_writer()
+
+  @crew.start(request)
+}
+
+pub fn Store.kill(edit self, id: WorkerId) { @crew.kill(id) }
+
+// Lets a worker take one step, and returns once what it did is durable. After a failure, the step
+// may or may not have been saved, and the store has to be opened again.
+pub fn Store.step(edit self, id: WorkerId) -> Event {
+  event = @step_unsynced(id)
+  @sync()
+  event
+}
+
+// Runs a request to its end, and passes on each of its events.
+pub fn Store.perform<E>(
+  edit self,
+  take request: Request,
+  observe: fn(Event) fails E | io.Error | Damaged,
+) {
+  id = @start(request)
+  while @crew.workers.has(id) { observe(@step(id)) }
+}
+
+pub fn Store.get(edit self, key: Str) -> Text? {
+  var answer: Text? = none
+  @perform(:get(key), event => if event is :found(_, value) { answer = value })
+  answer
+}
+
+// For loading many keys. The key is only durable after the next `step` or `close`.
+pub fn Store.put_unsynced(edit self, take key: Text, take value: Text) {
+  id = @start(:put(key, value))
+  while @crew.workers.has(id) { _ = @step_unsynced(id) }
+}
+
+fn Store.step_unsynced(edit self, id: WorkerId) -> Event {
+  if @spent > @budget {
+    if @writer is not none { @checkpoint() }
+    @tree.unload_saved()
+    @spent = 0
+  }
+
+  event = @with_pages((edit tree, edit workers) => workers.step(id, edit tree))
+  if event is :changed(step) {
+    @spent += bytes.encode(step).size
+    @unsynced.push(step)
+  }
+
+  event
+}
+
+fn Store.sync(edit self) {
+  if @unsynced.is_empty() { return }
+
+  var writer = @take_writer()
+  writer.add(bytes.encode(@unsynced))
+  @unsynced.clear()
+  @writer = writer
+}
+
+// The writer is only put back after a success, so nothing is ever built on a write that failed.
+fn Store.take_writer(edit self) -> log.Writer {
+  @writer.take() else panic("a store isn't used after a failure")
+}
+
+fn Store.checkpoint(edit self) {
+  if @tree.unsaved.is_empty() { return }
+
+  _ = @take_writer()
+  @save_checkpoint()
+}
+
+fn Store.save_checkpoint(edit self) {
+  claim before log.restart(_, _) { io.File.sync returned _ }
+
+  var space = Space.around(@locations)
+  page_file.trim(@pages, space)
+  for id in @tree.unsaved.keys().sorted() {
+    contents = @tree.page(id) catch _ { panic("a page stays in memory until it's saved") }
+    location = page_file.write_page(@pages, edit space, contents)
+    if id == @locations.size { @locations.push(location) } else { @locations[id] = location }
+  }
+
+  @pages.sync()
+  log.restart("{@folder}/log", bytes.encode(Checkpoint { meta: @tree.meta, locations: @locations }))
+  @tree.mark_saved()
+  @unsynced.clear()
+  @writer = log.Writer.open("{@folder}/log")
+}
+
+// Leaves the next run nothing to replay. Workers that are under way are as good as killed.
+pub fn Store.close(take self) {
+  if @writer is not none { @checkpoint() }
+}
+
+pub fn Store.survey(self, visit: fn(PageId, Page)) -> Survey {
+  audit.survey(@tree.meta, id => @copy_of(id), (id, visited) => visit(id, visited))
+}
+
+fn Store.copy_of(self, id: PageId) -> Page {
+  if id >= @tree.meta.page_count { fail audit.Flaw { page: id, problem: :unknown } }
+
+  (copy @tree.page(id)) catch _ { @read_saved(id) }
+}
