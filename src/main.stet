@@ -1,2 +1,111 @@
-// The command that drives the tree. Its subcommands come once the tree can be saved.
-fn main() {}
+// The command that drives the tree.
+import cli
+import io
+import system
+import ./log { Damaged }
+import ./rows
+import ./store { Store }
+import ./tree { Capacity }
+import ./worker { Request }
+
+// Keeps keys and values in a B-link tree, in the folder DIR.
+data Options { folder: cli.File, command: Command }
+
+type Command =
+  | create(Create)               // make an empty store
+  | put(key: Text, value: Text)  // set a key's value
+  | get(key: Text)               // print a key's value
+  | delete(key: Text)            // remove a key
+  | scan(Scan)                   // print keys in order, each with a tab and its value
+  | load                         // put the rows on standard input, written as scan prints them
+
+data Create {
+  page_keys: Capacity = 128,  // the most keys that a page holds
+}
+
+data Scan {
+  from: Text = "",  // begin at this key
+  before: Text?,    // stop short of this key
+}
+
+Options is cli.Cli { folder as "DIR", command as "COMMAND" }
+Create is cli.Cli { page_keys as "--page-keys N" }
+
+Scan is cli.Cli {
+  from as "--from KEY"
+  before as "--before KEY"
+}
+
+type NoSuchKey {}
+type BadRow { line_number: Int }
+
+fn run(folder: Path, command: Command) {
+  match command {
+    :create(options) => store.create(folder, options.page_keys)
+    :put(key, value) => write(folder, :put(key, value))
+    :get(key) => {
+      var opened = Store.open(folder, :read_only)
+      value = opened.get(key) else fail NoSuchKey {}
+      io.write_stdout("{value}\n")
+    }
+    :delete(key) => write(folder, :delete(key))
+    :scan(range) => scan(folder, range)
+    :load => load(folder)
+  }
+}
+
+fn write(folder: Path, request: Request) {
+  var opened = Store.open(folder, :read_write)
+  opened.perform(request, _ => {})
+  opened.close()
+}
+
+fn scan(folder: Path, range: Scan) {
+  var opened = Store.open(folder, :read_only)
+  io.with_stdout(print => opened.perform(:scan(range.from, range.before), event => {
+    if event is :scanned(batch) {
+      for (key, value) in batch.rows { print(rows.format(key, value)) }
+    }
+  }))
+}
+
+// The input is read and checked before the store is opened. So a bad row changes nothing, and the
+// input can come from a scan of the same store.
+fn load(folder: Path) {
+  input = io.read_stdin()
+  for_each_row(input, (_, _) => {})
+
+  var opened = Store.open(folder, :read_write)
+  for_each_row(input, (key, value) => opened.put_unsynced(key, value))
+  opened.close()
+}
+
+fn for_each_row<E>(input: [u8], handle: fn(Str, Str) fails E | BadRow) {
+  var line_number = 0
+  for line in input.split('\n') {
+    line_number += 1
+    if line.is_empty() { continue }
+
+    text = line.utf8() else fail BadRow { line_number }
+    (key, value) = rows.parse(text.trim_suffix("\r")) else fail BadRow { line_number }
+    handle(key, value)
+  }
+}
+
+fn complain(exit_code: u8, message: Str) -> u8 {
+  io.report(exit_code, "blink: {system.unquoted_line(message)}")
+}
+
+fn main() -> u8 {
+  options = cli.read<Options>("blink") catch e { return cli.report(e) }
+  run(options.folder.path(), options.command) catch e {
+    return match e {
+      NoSuchKey(_) => complain(1, "no such key")
+      BadRow(row) => complain(2, "line {row.line_number}: expected a key, a tab and a value")
+      io.Error(error) => complain(2, error.unquoted())
+      Damaged(damage) => complain(3, "{damage}")
+    }
+  }
+
+  0
+}

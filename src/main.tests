@@ -1,0 +1,92 @@
+// These tests run the real main on a simulated machine.
+import server/scenarios { CommandResult, check_all_or_nothing, check_concurrent, run_command }
+
+// Runs a scene that has a store called db, with four keys to a page and these keys in it.
+fn with_store(keys: Str, scene: fn()) {
+  scenarios.run(main, autostart: false, () => {
+    expect output("db create --page-keys 4") == ""
+    expect output("db load", keys.words().map(key => "{key}\t{key}\n").join("")) == ""
+    scene()
+  })
+}
+
+// Runs a command that has to succeed.
+fn output(arguments: Str, input: Str = "") -> Text {
+  outcome = run_command(arguments, input: input)
+  expect outcome.exit_code == 0 and outcome.stderr == ""
+  outcome.stdout
+}
+
+fn refusal(exit_code: Int, message: Str) -> CommandResult {
+  CommandResult { exit_code, stderr: "blink: {message}\n" }
+}
+
+test "put, get, delete and scan" with scenarios {
+  with_store("a b c d e", () => {
+    expect output("db put c 'new value'") == "" and output("db get c") == "new value\n"
+    expect output("db delete b") == "" and output("db delete b") == ""
+    expect run_command("db get b") == refusal(1, "no such key")
+    expect output("db scan") == "a\ta\nc\tnew value\nd\td\ne\te\n"
+    expect output("db scan --from b --before e") == "c\tnew value\nd\td\n"
+  })
+}
+
+test "keys and values may be empty, long or full of odd characters" with scenarios {
+  with_store("", () => {
+    input = "\tempty key\n" + `a\tb\\` + "\t" + `é\n` + "\n{"k".repeat(9000)}\t\n"
+    expect output("db load", input) == "" and output("db scan") == input
+    expect output("db get 'a\tb\\'") == "é\n\n"
+  })
+}
+
+test "a bad row is refused, and none of the rows are loaded" with scenarios {
+  with_store("", () => {
+    expect run_command("db load", input: "a\t1\nb 2\n")
+      == refusal(2, "line 2: expected a key, a tab and a value")
+    expect output("db scan") == ""
+  })
+}
+
+test "a store has to be created first, and only once" with scenarios {
+  with_store("a", () => {
+    expect run_command("other put a b") == refusal(2, "other/: no such file or folder")
+    expect run_command("db create") == refusal(2, "db: it already exists")
+    expect run_command("other create --page-keys 3").exit_code == 2
+  })
+}
+
+test "a damaged file is reported" with scenarios {
+  with_store("a", () => {
+    (name, what) = each(("pages", "page 0"), ("log", "the checkpoint"))
+    var contents = scenarios.read_file_bytes("db/{name}") else panic("the store has this file")
+    contents[20] ^= 1
+    scenarios.write_file("db/{name}", contents)
+    expect run_command("db get a") == refusal(3, "the store is damaged: {what} can't be read")
+  })
+}
+
+// With the keys below, the put splits a leaf and the root, and the delete removes a page.
+table Sample | arguments: Str {
+  put        | "db put k k"
+  delete     | "db delete a"
+  scan       | "db scan"
+}
+
+fn with_full_store(scene: fn()) {
+  with_store("a b c d e f g h i j", () => {
+    expect output("db delete b") == ""
+    scene()
+  })
+}
+
+test "two commands at once act as if one ran after the other" with scenarios {
+  (first, second) = (each(Sample.all), each(Sample.all))
+  with_full_store(() => check_concurrent(first.arguments, second.arguments, reads: ["db scan"]))
+}
+
+test "whatever fails, a write happens completely or not at all" with scenarios {
+  sample = each(Sample.put, Sample.delete)
+  with_full_store(() => check_all_or_nothing(sample.arguments, reads: ["db scan"], ignored_files: [
+    "db/log", "db/pages",
+  ]))
+}
