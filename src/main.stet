@@ -2,6 +2,8 @@
 import cli
 import io
 import system
+import ./audit { Flaw }
+import ./inspect
 import ./log { Damaged }
 import ./rows
 import ./store { Store }
@@ -18,6 +20,10 @@ type Command =
   | delete(key: Text)            // remove a key
   | scan(Scan)                   // print keys in order, each with a tab and its value
   | load                         // put the rows on standard input, written as scan prints them
+  | pending                      // list unfinished splits and removals
+  | finish                       // complete all of those
+  | show                         // print every page
+  | check                        // read every page, and verify the tree's structure
 
 data Create {
   page_keys: Capacity = 128,  // the most keys that a page holds
@@ -51,13 +57,21 @@ fn run(folder: Path, command: Command) {
     :delete(key) => write(folder, :delete(key))
     :scan(range) => scan(folder, range)
     :load => load(folder)
+    :pending => inspect.pending(Store.open(folder, :read_only))
+    :finish => with_writable(folder, (edit opened) => inspect.finish(edit opened))
+    :show => inspect.show(Store.open(folder, :read_only))
+    :check => inspect.check(Store.open(folder, :read_only))
   }
 }
 
-fn write(folder: Path, request: Request) {
+fn with_writable<E>(folder: Path, work: fn(edit Store) fails E | io.Error | Damaged) {
   var opened = Store.open(folder, :read_write)
-  opened.perform(request, _ => {})
+  work(edit opened)
   opened.close()
+}
+
+fn write(folder: Path, request: Request) {
+  with_writable(folder, (edit opened) => opened.perform(request, _ => {}))
 }
 
 fn scan(folder: Path, range: Scan) {
@@ -74,10 +88,9 @@ fn scan(folder: Path, range: Scan) {
 fn load(folder: Path) {
   input = io.read_stdin()
   for_each_row(input, (_, _) => {})
-
-  var opened = Store.open(folder, :read_write)
-  for_each_row(input, (key, value) => opened.put_unsynced(key, value))
-  opened.close()
+  with_writable(folder, (edit opened) => {
+    for_each_row(input, (key, value) => opened.put_unsynced(key, value))
+  })
 }
 
 fn for_each_row<E>(input: [u8], handle: fn(Str, Str) fails E | BadRow) {
@@ -104,6 +117,7 @@ fn main() -> u8 {
       BadRow(row) => complain(2, "line {row.line_number}: expected a key, a tab and a value")
       io.Error(error) => complain(2, error.unquoted())
       Damaged(damage) => complain(3, "{damage}")
+      Flaw(flaw) => complain(3, "the tree is broken: {flaw}")
     }
   }
 

@@ -193,7 +193,11 @@ pub fn Store.close(take self) {
   if @writer is not none { @checkpoint() }
 }
 
-pub fn Store.survey(self, visit: fn(PageId, Page)) -> Survey {
+pub fn Store.survey(self) -> Survey {
+  @visit_pages((_, _) => {})
+}
+
+pub fn Store.visit_pages(self, visit: fn(PageId, Page)) -> Survey {
   audit.survey(@tree.meta, id => @copy_of(id), (id, visited) => visit(id, visited))
 }
 

@@ -8,9 +8,7 @@ fn Store.put(edit self, key: Str, value: Str) {
   @perform(:put(key, value), _ => {})
 }
 
-fn Store.unfinished(self) -> List<Unfinished> {
-  @survey((_, _) => {}).unfinished
-}
+fn Store.unfinished(self) -> List<Unfinished> { @survey().unfinished }
 
 fn store_with(keys: Str, budget: Size = default_budget) -> Store {
   create("db", 4)
@@ -76,7 +74,7 @@ fn expect_recovered(done: Int) {
   }
 
   expect found == keys_after(done) or found == keys_after(min(done + 1, plan.size))
-  expect store.survey((_, _) => {}).keys == found.size
+  expect store.survey().keys == found.size
 }
 
 const most_changes = 220

@@ -1,0 +1,67 @@
+// How pages, steps and unfinished work are described to the user. Each takes one line.
+import shlex
+import ./audit { Survey, Unfinished }
+import ./page { Page, PageId }
+import ./rows
+import ./tree { Meta, Step }
+import ./worker { Event }
+
+pub fn quoted(text: Str) -> Text { shlex.quote(rows.escape(text)) }
+
+pub fn of_event(event: Event) -> Text {
+  match event {
+    :went_down(from, to) => "goes down from page {from} to page {to}"
+    :went_right(from, to) => "moves sideways from page {from} to page {to}"
+    :forwarded(from, to) => "lands on removed page {from}, and goes to page {to}"
+    :restarted(from) => "goes back from page {from} to the root"
+    :changed(step) => of_step(step)
+    :found(key, some(value)) => "finds {quoted(key)} = {quoted(value)}"
+    :found(key, none) => "finds no {quoted(key)}"
+    :scanned(batch) if batch.rows.is_empty() => "reads nothing"
+    :scanned(batch) => "reads " + batch.rows.map(((key, _)) => quoted(key)).join(" ")
+    :tidied => "has nothing more to do"
+  }
+}
+
+pub fn of_step(step: Step) -> Text {
+  match step {
+    :put(leaf, key, value) => "commits {quoted(key)} = {quoted(value)} in page {leaf}"
+    :delete(leaf, key) => "deletes {quoted(key)} from page {leaf}"
+    :split(left, right) => "splits page {left}, making page {right}"
+    :post(parent, _, right) => "posts page {right} to page {parent}"
+    :grow(root, _, right) => "posts page {right} to a new root, page {root}"
+    :detach(parent, _, right) => "detaches page {right} from page {parent}"
+    :unlink(left, right) => "unlinks page {right}, whose range goes to page {left}"
+    :shrink(root, child) => "removes the root, page {root}, in favor of page {child}"
+  }
+}
+
+pub fn of_unfinished(work: Unfinished) -> Text {
+  key = quoted(work.key)
+  match work.task {
+    :post(left, right) => "split: page {right} left page {left} at {key}, and isn't posted yet"
+    :unlink(left, right) => "removal: page {right} is detached, but page {left} still links to it"
+    :remove(empty) => "removal: page {empty} is empty, and can be removed"
+  }
+}
+
+pub fn of_page(id: PageId, here: Page) -> Text {
+  entries = here.entries.map(entry => match entry.content {
+    :value(_) => quoted(entry.key)
+    :child(child) => "{quoted(entry.key)}:{child}"
+  })
+
+  link = if here.right is some(right) { " < {quoted(right.limit)} -> {right.page}" } else { "" }
+  state = if here.state == :settled { "" } else { " ({here.state})" }
+  "level {here.level} page {id} [{entries.join(" ")}]{link}{state}"
+}
+
+pub fn of_survey(survey: Survey, meta: Meta) -> Text {
+  [
+    survey.keys.with_noun("key", "keys"),
+    survey.levels.with_noun("level", "levels"),
+    survey.pages.with_noun("page", "pages"),
+    "{meta.free.size} free",
+    "{survey.unfinished.size} unfinished",
+  ].join(", ")
+}
