@@ -6,6 +6,7 @@ import ./audit { Flaw }
 import ./inspect
 import ./log { Damaged }
 import ./rows
+import ./script { Mistake }
 import ./store { Store }
 import ./tree { Capacity }
 import ./worker { Request }
@@ -14,16 +15,17 @@ import ./worker { Request }
 data Options { folder: cli.File, command: Command }
 
 type Command =
-  | create(Create)               // make an empty store
+  | create(Create)  // make an empty store
   | put(key: Text, value: Text)  // set a key's value
-  | get(key: Text)               // print a key's value
-  | delete(key: Text)            // remove a key
-  | scan(Scan)                   // print keys in order, each with a tab and its value
-  | load                         // put the rows on standard input, written as scan prints them
-  | pending                      // list unfinished splits and removals
-  | finish                       // complete all of those
-  | show                         // print every page
-  | check                        // read every page, and verify the tree's structure
+  | get(key: Text)  // print a key's value
+  | delete(key: Text)  // remove a key
+  | scan(Scan)  // print keys in order, each with a tab and its value
+  | load  // put the rows on standard input, written as scan prints them
+  | run  // interleave and kill workers, as the script on standard input says
+  | pending  // list unfinished splits and removals
+  | finish  // complete all of those
+  | show  // print every page
+  | check  // read every page, and verify the tree's structure
 
 data Create {
   page_keys: Capacity = 128,  // the most keys that a page holds
@@ -57,6 +59,10 @@ fn run(folder: Path, command: Command) {
     :delete(key) => write(folder, :delete(key))
     :scan(range) => scan(folder, range)
     :load => load(folder)
+    :run => {
+      lines = script.parse(io.read_stdin())
+      with_writable(folder, (edit opened) => script.run(edit opened, lines))
+    }
     :pending => inspect.pending(Store.open(folder, :read_only))
     :finish => with_writable(folder, (edit opened) => inspect.finish(edit opened))
     :show => inspect.show(Store.open(folder, :read_only))
@@ -115,6 +121,7 @@ fn main() -> u8 {
     return match e {
       NoSuchKey(_) => complain(1, "no such key")
       BadRow(row) => complain(2, "line {row.line_number}: expected a key, a tab and a value")
+      Mistake(mistake) => complain(2, "line {mistake.line_number}: {mistake.problem.message}")
       io.Error(error) => complain(2, error.unquoted())
       Damaged(damage) => complain(3, "{damage}")
       Flaw(flaw) => complain(3, "the tree is broken: {flaw}")

@@ -1,0 +1,135 @@
+// Scripts that interleave named workers by hand. README.md describes their lines.
+import shlex
+import ./crew { WorkerId }
+import ./inspect
+import ./store { Store }
+import ./tree { Step }
+import ./wording
+import ./worker { Request }
+
+pub data Line { number: Int, instruction: Instruction }
+
+pub type Instruction =
+  | perform(Request)
+  | start(name: Text, Request)
+  | advance(name: Text, Pause)
+  | kill(name: Text)
+  | pending
+  | show
+  | check
+
+// When a worker is paused again, if it hasn't ended by then.
+pub type Pause = after_steps(Int) | after_change(StepKind) | at_end
+
+pub type StepKind = put | delete | split | post | detach | unlink | shrink
+
+table kind_of(step: Step) -> StepKind {
+  :put(_, _, _)                    => :put
+  :delete(_, _)                    => :delete
+  :split(_, _)                     => :split
+  :post(_, _, _) or :grow(_, _, _) => :post
+  :detach(_, _, _)                 => :detach
+  :unlink(_, _)                    => :unlink
+  :shrink(_, _)                    => :shrink
+}
+
+pub table Problem | message: Str {
+  unreadable      | "this isn't an instruction"
+  name_in_use     | "a worker of that name is still under way"
+  no_such_worker  | "no worker of that name is under way"
+}
+
+pub data Mistake { line_number: Int, problem: Problem }
+
+pub fn parse(input: [u8]) -> List<Line> {
+  var lines = List<Line>(), number = 0
+  for line in input.split('\n') {
+    number += 1
+    unreadable = Mistake { line_number: number, problem: :unreadable }
+    text = line.utf8() else fail unreadable
+    words = shlex.split(text.trim_suffix("\r"), skip_comments: true) else fail unreadable
+    if words.is_empty() { continue }
+
+    lines.push(Line { number, instruction: parse_instruction(words) else fail unreadable })
+  }
+
+  lines
+}
+
+fn parse_instruction(words: [Text]) -> Instruction? {
+  match words {
+    ["start", name, ..] => :start(name, try parse_request(words[2..]))
+    ["step", name] => :advance(name, :after_steps(1))
+    ["step", name, count] if count.to_int() is some(n) and n > 0 => :advance(name, :after_steps(n))
+    ["until", name, kind] => :advance(name, :after_change(try StepKind.from_name(kind)))
+    ["finish", name] => :advance(name, :at_end)
+    ["kill", name] => :kill(name)
+    ["pending"] => :pending
+    ["show"] => :show
+    ["check"] => :check
+    else => :perform(try parse_request(words))
+  }
+}
+
+fn parse_request(words: [Text]) -> Request? {
+  match words {
+    ["put", key, value] => :put(key, value)
+    ["get", key] => :get(key)
+    ["delete", key] => :delete(key)
+    ["scan"] => :scan("", none)
+    ["scan", from] => :scan(from, none)
+    ["scan", from, before] => :scan(from, before)
+    else => none
+  }
+}
+
+pub fn run(edit opened: Store, lines: [Line]) {
+  var under_way = Map<Text, WorkerId>()
+  for line in lines {
+    follow(edit opened, edit under_way, line.instruction) catch Problem(problem) {
+      fail Mistake { line_number: line.number, problem }
+    }
+  }
+
+  for name in under_way.keys().sorted() { Console.print("{name} is killed as the script ends") }
+}
+
+fn follow(edit opened: Store, edit under_way: Map<Text, WorkerId>, instruction: Instruction) {
+  match instruction {
+    :perform(request) => opened.perform(request, event => {
+      if event is :found(_, _) | :scanned(_) { Console.print(wording.of_event(event)) }
+    })
+    :start(name, request) => {
+      if under_way.has(name) { fail Problem.name_in_use }
+      under_way[name] = opened.start(request)
+    }
+    :advance(name, pause) => {
+      id = under_way.get(name) else fail Problem.no_such_worker
+      advance(edit opened, name, id, pause)
+      if not opened.crew.workers.has(id) { _ = under_way.swap_remove(name) }
+    }
+    :kill(name) => {
+      opened.kill(under_way.swap_remove(name) else fail Problem.no_such_worker)
+      Console.print("{name} is killed")
+    }
+    :pending => inspect.pending(opened)
+    :show => inspect.show(opened)
+    :check => inspect.check(opened)
+  }
+}
+
+fn advance(edit opened: Store, name: Str, id: WorkerId, pause: Pause) {
+  var steps = 0
+  while opened.crew.workers.has(id) {
+    event = opened.step(id)
+    steps += 1
+    Console.print("{name} {wording.of_event(event)}")
+    is_due = match pause {
+      :after_steps(count) => steps == count
+      :after_change(kind) => event is :changed(step) and kind_of(step) == kind
+      :at_end => false
+    }
+
+    if is_due { return }
+  }
+}
