@@ -5,9 +5,11 @@ import system
 import ./audit { Flaw }
 import ./inspect
 import ./log { Damaged }
+import ./referee { Violation }
 import ./rows
 import ./script { Mistake }
 import ./store { Store }
+import ./stress
 import ./tree { Capacity }
 import ./worker { Request }
 
@@ -22,6 +24,7 @@ type Command =
   | scan(Scan)  // print keys in order, each with a tab and its value
   | load  // put the rows on standard input, written as scan prints them
   | run  // interleave and kill workers, as the script on standard input says
+  | stress(stress.Options)  // interleave and kill workers at random, and check every answer
   | pending  // list unfinished splits and removals
   | finish  // complete all of those
   | show  // print every page
@@ -63,6 +66,7 @@ fn run(folder: Path, command: Command) {
       lines = script.parse(io.read_stdin())
       with_writable(folder, (edit opened) => script.run(edit opened, lines))
     }
+    :stress(options) => with_writable(folder, (edit opened) => stress.run(edit opened, options))
     :pending => inspect.pending(Store.open(folder, :read_only))
     :finish => with_writable(folder, (edit opened) => inspect.finish(edit opened))
     :show => inspect.show(Store.open(folder, :read_only))
@@ -124,6 +128,7 @@ fn main() -> u8 {
       Mistake(mistake) => complain(2, "line {mistake.line_number}: {mistake.problem.message}")
       io.Error(error) => complain(2, error.unquoted())
       Damaged(damage) => complain(3, "{damage}")
+      Violation(violation) => complain(3, "a promise was broken: {violation}")
       Flaw(flaw) => complain(3, "the tree is broken: {flaw}")
     }
   }

@@ -4,9 +4,19 @@ import ./audit { Survey, Unfinished }
 import ./page { Page, PageId }
 import ./rows
 import ./tree { Meta, Step }
-import ./worker { Event }
+import ./worker { Event, Request }
 
 pub fn quoted(text: Str) -> Text { shlex.quote(rows.escape(text)) }
+
+pub fn of_request(request: Request) -> Text {
+  match request {
+    :get(key) => "get {quoted(key)}"
+    :scan(from, _) => "scan from {quoted(from)}"
+    :put(key, value) => "put {quoted(key)} = {quoted(value)}"
+    :delete(key) => "delete {quoted(key)}"
+    :tidy(key) => "tidy the way to {quoted(key)}"
+  }
+}
 
 pub fn of_event(event: Event) -> Text {
   match event {
