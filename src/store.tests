@@ -111,6 +111,32 @@ test "nor does a failed write or sync, with another run and a power cut after it
   expect_recovered(done)
 }
 
+test "a load that's cut off leaves its first rows" {
+  create("db", 4)
+  keys = "h c k a f l b j d g e i".words().list()
+  Disk.power_loss_after = each(0..80)
+  load_all(keys) catch io.Error(_) {}
+  Disk.restart(each(0..2))
+
+  var store = Store.open("db", :read_only)
+  count = store.survey().keys
+  for key in keys[..count] { expect store.get(key) == key }
+}
+
+fn load_all(keys: [Str]) {
+  var store = Store.open("db", :read_write, budget: 200)
+  for key in keys { store.put_unsynced(key, key) }
+  store.close()
+}
+
+test "a create that's cut off has either worked, or can be run again" {
+  Disk.power_loss_after = each(0..15)
+  create("db", 4) catch _ {}
+  Disk.restart(each(0..4))
+  create("db", 4) catch io.Error { reason: :exists, .. } {}
+  expect Store.open("db", :read_write).survey().keys == 0
+}
+
 test "create leaves an existing store alone" {
   store_with("a").close()
   expect create("db", 8) fails io.Error { reason: :exists, .. }
