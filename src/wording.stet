@@ -71,7 +71,7 @@ pub fn of_survey(survey: Survey, meta: Meta) -> Text {
     survey.keys.with_noun("key", "keys"),
     survey.levels.with_noun("level", "levels"),
     survey.pages.with_noun("page", "pages"),
-    "{meta.free.size} free",
-    "{survey.unfinished.size} unfinished",
+    "{meta.free.size.with_commas()} free",
+    "{survey.unfinished.size.with_commas()} unfinished",
   ].join(", ")
 }

@@ -10,7 +10,7 @@ awk 'BEGIN {
 "$PROGRAM" db load < rows
 "$PROGRAM" db scan > scanned
 LC_ALL=C sort rows | cmp - scanned
-"$PROGRAM" db check | grep -q '^ok: 1000000 keys'
+"$PROGRAM" db check | grep -q '^ok: 1,000,000 keys'
 "$PROGRAM" db show | grep -q '^level 0 page 0 \[key0000000 '
 
 "$PROGRAM" db put key0500000 changed
