@@ -17,3 +17,28 @@
 4. A killed worker holds nobody up. The next writer to pass completes what it left unfinished.
 5. A crash or a power cut loses no step that was reported, and leaves no step half done.
 6. A damaged file is reported, and never read as if it were my data.
+
+## Other rules
+- Keys and values are text, and may be empty. Keys are ordered by their bytes. On the command line,
+  put `--` before one that begins with a dash.
+- `scan` and `load` write a tab, a line feed, a carriage return and a backslash as `\t`, `\n`, `\r`
+  and `\\`. `get` prints the value as it is. `load` skips empty lines.
+- Deleting a key that isn't there succeeds.
+- A write is committed at the step that changes its leaf. A worker that's killed before that has
+  written nothing, though it may have split a page. A command that fails or is killed may have
+  committed its write.
+- `load` is the one command that doesn't sync each step. If it's cut off, some of its first rows are
+  there. It holds its input in memory, and a bad row stops it before anything is written.
+- A script with a line that can't be read doesn't begin. One that names the wrong worker stops there,
+  and keeps what it did. Workers that are still paused at its end are killed.
+- Searches and recovery never complete unfinished work. Only writers and `finish` do.
+- A paused scan sees each leaf as it is when the scan gets there, and not a snapshot of the tree.
+- A branch with one child counts as empty. An empty page stays, and isn't listed as unfinished, while
+  it's an only child or its neighbors under the same parent are too full to join it. Pages that are
+  merely sparse aren't joined.
+- When a parent's first child is empty, it takes its right neighbor's keys, and that neighbor is the
+  page that's removed.
+- Free pages are reused, but the page file only shrinks when its last blocks are unused.
+- A command that writes waits for all others on the same store, and those that read wait for it.
+- After a crash, and until the next command that writes, damage to the log's last record can't be
+  told from a write that was cut short, and that one step is dropped. This is the exception to rule 6.
