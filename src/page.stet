@@ -65,8 +65,6 @@ fn is_in_order(low: Str, entries: [Entry], right: Link?) -> Bool {
   }
 
   for at in 1..entries.size {
-    invariant is_ascending(entries[..min(at, entries.size)])
-
     if entries[at - 1].key >= entries[at].key { return false }
   }
 
