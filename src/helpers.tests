@@ -43,3 +43,15 @@ pub fn bench_with(keys: Str) -> Bench {
 pub fn Bench.survey(self) -> Survey {
   audit.survey(@tree.meta, id => @tree.page(id), (_, _) => {})
 }
+
+// Reads "a" as a put and "-a" as a delete. Each put has a value of its own.
+pub fn requests(words: Str) -> List<Request> {
+  var all = List<Request>()
+  for word in words.words() {
+    all.push(
+      if word.strip_prefix("-") is some(key) { :delete(key) } else { :put(word, "v{all.size}") }
+    )
+  }
+
+  all
+}

@@ -1,6 +1,7 @@
 import sim
 import system { FakeDisk }
 import ./audit { Unfinished }
+import ./helpers { requests }
 
 with Fs, Disk, FileInfo, FileControl = FakeDisk.new()
 
@@ -41,25 +42,41 @@ test "a split stays unfinished through a restart, until a writer passes" {
   expect reopened.unfinished() == []
 }
 
-// Puts twelve keys and then deletes most of them, which takes every kind of step.
-const plan: List<(Text, Bool)> =
-  "a b c d e f g h i j k l -a -b -c -d -e -f -g -h -i -j m n o p".words()
-    .map(word => (Text(word.trim_prefix("-")), not word.starts_with("-")))
+// Puts twelve keys and then deletes most of them, which takes every kind of step. Some keys get a
+// second or a third value, and some come back after they were deleted. No value is used twice.
+const plan: List<Request> =
+  requests("a b a c d e f g h e i j k l k -a -b -c -d k -e -f -g a -h -i -j m n e o -a p")
 
-fn keys_after(done: Int) -> Set<Text> {
-  var keys = Set<Text>()
-  for (key, is_put) in plan[..done] {
-    if is_put { keys.add(key) } else { _ = keys.swap_remove(key) }
+// What the store should have once this many of the writes are done.
+fn rows_after(writes: [Request], done: Int) -> Map<Text, Text> {
+  var rows = Map<Text, Text>()
+  for request in writes.first_items(done) {
+    if request is :put(key, value) {
+      rows[key] = value
+    } else {
+      _ = rows.swap_remove(request.key())
+    }
   }
 
-  keys
+  rows
+}
+
+// Opens the store, and searches it for each key of these writes. It may have no others.
+fn recovered_rows(writes: [Request]) -> Map<Text, Text> {
+  var store = Store.open("db", :read_only), rows = Map<Text, Text>()
+  for request in writes {
+    if store.get(request.key()) is some(value) { rows[request.key()] = value }
+  }
+
+  expect store.survey().keys == rows.size
+  rows
 }
 
 // Carries on with the plan from where it stopped. A small budget makes many checkpoints.
 fn carry_on(edit done: Int) {
   var store = Store.open("db", :read_write, budget: 600)
-  for (key, is_put) in plan[done..] {
-    store.perform(if is_put { :put(key, key) } else { :delete(key) }, _ => {})
+  for request in plan[done..] {
+    store.perform(request, _ => {})
     done += 1
   }
 
@@ -68,13 +85,8 @@ fn carry_on(edit done: Int) {
 
 // The write that was under way may or may not be there, and all the earlier ones have to be.
 fn expect_recovered(done: Int) {
-  var store = Store.open("db", :read_only), found = Set<Text>()
-  for (key, _) in plan {
-    if store.get(key) == key { found.add(key) }
-  }
-
-  expect found == keys_after(done) or found == keys_after(min(done + 1, plan.size))
-  expect store.survey().keys == found.size
+  rows = recovered_rows(plan)
+  expect rows == rows_after(plan, done) or rows == rows_after(plan, done + 1)
 }
 
 const most_changes = 220
@@ -111,22 +123,33 @@ test "nor does a failed write or sync, with another run and a power cut after it
   expect_recovered(done)
 }
 
-test "a load that's cut off leaves its first rows" {
-  create("db", 4)
-  keys = "h c k a f l b j d g e i".words().list()
-  Disk.power_loss_after = each(0..80)
-  load_all(keys) catch io.Error(_) {}
-  Disk.restart(each(0..2))
+const loaded: List<Request> = requests("h c k h a f l c b j d h g e k i")
+const most_load_changes = 80
 
-  var store = Store.open("db", :read_only)
-  count = store.survey().keys
-  for key in keys[..count] { expect store.get(key) == key }
+fn load_all() {
+  var store = Store.open("db", :read_write, budget: 200)
+  for request in loaded {
+    if request is :put(key, value) { store.put_unsynced(key, value) }
+  }
+
+  store.close()
 }
 
-fn load_all(keys: [Str]) {
-  var store = Store.open("db", :read_write, budget: 200)
-  for key in keys { store.put_unsynced(key, key) }
-  store.close()
+test "a load that's cut off leaves its first rows, and one that isn't leaves them all" {
+  create("db", 4)
+  cut = each(0..=most_load_changes)
+  Disk.power_loss_after = cut
+  var was_cut = false
+  load_all() catch io.Error(_) { was_cut = true }
+  Disk.restart(each(0..2))
+
+  rows = recovered_rows(loaded)
+  if was_cut {
+    expect cut < most_load_changes
+    expect any done in 0..=loaded.size { rows == rows_after(loaded, done) }
+  } else {
+    expect rows == rows_after(loaded, loaded.size)
+  }
 }
 
 test "a create that's cut off has either worked, or can be run again" {
