@@ -44,14 +44,18 @@ pub fn Bench.survey(self) -> Survey {
   audit.survey(@tree.meta, id => @tree.page(id), (_, _) => {})
 }
 
-// Reads "a" as a put and "-a" as a delete. Each put has a value of its own.
+// Reads "a" as a put, "-a" as a delete, "?a" as a get and "a.." as a scan. Each put has a value of
+// its own.
 pub fn requests(words: Str) -> List<Request> {
   var all = List<Request>()
-  for word in words.words() {
-    all.push(
-      if word.strip_prefix("-") is some(key) { :delete(key) } else { :put(word, "v{all.size}") }
-    )
-  }
-
+  for word in words.words() { all.push(request_for(word, "v{all.size}")) }
   all
+}
+
+fn request_for(word: Str, value: Str) -> Request {
+  if word.strip_prefix("-") is some(key) { return :delete(key) }
+  if word.strip_prefix("?") is some(key) { return :get(key) }
+  if word.strip_suffix("..") is some(key) { return :scan(key, none) }
+
+  :put(word, value)
 }

@@ -1,7 +1,10 @@
+import random
 import sim
+import sorted { SortedMap }
 import system { FakeDisk }
 import ./audit { Unfinished }
-import ./helpers { requests }
+import ./helpers { Bench, bench_with, changes, requests }
+import ./referee { Referee }
 
 with Fs, Disk, FileInfo, FileControl = FakeDisk.new()
 
@@ -165,4 +168,166 @@ test "create leaves an existing store alone" {
   expect create("db", 8) fails io.Error { reason: :exists, .. }
   io.remove("db/log")
   expect create("db", 8) fails io.Error { reason: :exists, .. }
+}
+
+// A tree in memory that takes the same steps as the store, under the referee.
+data Twin { bench: Bench, referee: Referee }
+
+fn Twin.new() -> Twin {
+  bench = bench_with("")
+  Twin { referee: Referee.new(SortedMap(), bench.survey()), bench }
+}
+
+fn Twin.step(edit self, id: WorkerId) -> Event {
+  event = @bench.step(id)
+  @referee.observe(event, @bench.crew)
+  event
+}
+
+fn Twin.matches(self, store: Store) -> Bool {
+  store.tree.meta == @bench.tree.meta
+    and every id in 0..store.tree.meta.page_count { store.copy_of(id) == @bench.tree.page(id) }
+}
+
+// `stepping` is the worker whose step the store has begun and not reported.
+data Shift { twin: Twin = Twin.new(), events: List<Event> = [], stepping: WorkerId? = none }
+
+fn Shift.start(edit self, edit store: Store, request: Request) -> WorkerId {
+  id = store.start(request)
+  expect id == @twin.bench.crew.start(request)
+  id
+}
+
+fn Shift.step(edit self, edit store: Store, id: WorkerId) {
+  @stepping = id
+  event = store.step(id)
+  @stepping = none
+  expect event == @twin.step(id)
+  @events.push(event)
+}
+
+fn Shift.finish(edit self, edit store: Store, id: WorkerId) {
+  while store.crew.workers.has(id) { @step(edit store, id) }
+}
+
+fn Shift.perform(edit self, edit store: Store, all: [Request]) {
+  for request in all {
+    id = @start(edit store, request)
+    @finish(edit store, id)
+  }
+}
+
+// Keeps four workers under way, gives them uneven turns, and kills a few.
+fn Shift.interleave(edit self, all: [Request], seed: Int, budget: Size) {
+  var store = Store.open("db", :read_write, budget), rng = random.new(seed), started = 0
+  while started < all.size or not store.crew.workers.is_empty() {
+    if started < all.size and store.crew.workers.size < 4 {
+      _ = @start(edit store, all[started])
+      started += 1
+      continue
+    }
+
+    ids = store.crew.workers.keys().sorted()
+    id = ids[max(rng.below(ids.size), rng.below(ids.size))]
+    if rng.below(25) == 0 {
+      store.kill(id)
+      @twin.bench.crew.kill(id)
+    } else {
+      @step(edit store, id)
+    }
+  }
+
+  store.close()
+}
+
+// Every page has to be as it was just before the step that was under way, or just after it.
+fn Shift.expect_recovered(edit self) {
+  var store = Store.open("db", :read_only)
+  if @stepping.take() is some(id) and not @twin.matches(store) { _ = @twin.step(id) }
+  expect @twin.matches(store)
+  @twin.referee.check_survey(store.survey())
+  for (key, value) in @twin.referee.committed.pairs() { expect store.get(key) == value }
+  @twin.bench.crew = Crew.new()
+}
+
+// New writers complete what the others left, and the referee sees each split posted once.
+fn Shift.expect_to_be_finished(edit self) {
+  var store = Store.open("db", :read_write)
+  while store.unfinished().first() is some(work) { @perform(edit store, [:tidy(work.key)]) }
+  @twin.referee.check_survey(store.survey())
+}
+
+test "a paused worker goes on after its page was removed, saved and dropped from memory" {
+  create("db", 4)
+  var store = Store.open("db", :read_write, budget: 0), shift = Shift {}
+  shift.perform(edit store, requests("a b c d e f g h"))
+  paused = shift.start(edit store, each(requests("?c c.. c -c")))
+  shift.step(edit store, paused)
+
+  shift.perform(edit store, requests("-c -d c i ?i"))
+  expect store.tree.page(1) fails NotInMemory { page: 1 }
+  expect store.tree.page(0) fails NotInMemory { page: 0 }
+  expect changes(shift.events).has(:split(3, 4))
+
+  shift.events.clear()
+  shift.finish(edit store, paused)
+  expect shift.events[0] == :forwarded(1, 0)
+  shift.perform(edit store, requests("j k"))
+  expect changes(shift.events).has(:split(4, 1)) and shift.twin.matches(store)
+}
+
+test "interleaved workers take the same steps, however often pages are dropped" (seed: u32) {
+  var rng = random.new(seed), words = ""
+  for turn in 0..160 {
+    key = rng.below(30)
+    words.add(match rng.below(8) {
+      0 => "?{key} "
+      1 => "{key}.. "
+      else => if turn % 100 < 50 { "{key} " } else { "-{turn % 30} " }
+    })
+  }
+
+  create("db", 4)
+  var shift = Shift {}
+  shift.interleave(requests(words), seed, budget: [0, 100, 600][seed % 3])
+  shift.expect_recovered()
+}
+
+const busy_plan: List<Request> = requests(
+  "a b c d e a f ?e g h c.. i e j -a -b ?b -c -d b.. -e -f -g -h ?h -i -a -b -c -d -e j k l m ?j n e o"
+)
+
+const most_busy_changes = 240
+
+fn Shift.work(edit self) { @interleave(busy_plan, seed: 1, budget: 120) }
+
+test "the next test reaches every write, and every kind of step" {
+  create("db", 4)
+  before = Fs.changes_tried
+  var shift = Shift {}
+  shift.work()
+  expect Fs.changes_tried - before <= most_busy_changes
+
+  steps = changes(shift.events)
+  kinds = Set.of(steps.map(step => Text("{step}".cut('(').0)))
+  expect kinds.keys().sorted().join(" ") == "delete detach grow post put shrink split unlink"
+  added = steps.filter_map(step => step.new_page())
+  expect Set.of(added).size < added.size                  // A page is reused.
+  expect Fs.changes_tried - before > 2 * steps.size + 40  // There are several checkpoints.
+}
+
+test "a power cut or a failure at any write among several workers leaves whole steps" {
+  create("db", 4)
+  var shift = Shift {}
+  Disk.garbles_torn_writes = true
+  at = each(0..most_busy_changes)
+  if each(true, false) { Disk.power_loss_after = at } else { Fs.failing_changes = [at] }
+  shift.work() catch io.Error(_) {}
+  Fs.failing_changes = []
+  Disk.restart(each(0, at + 1))
+  shift.expect_recovered()
+
+  shift.expect_to_be_finished()
+  Disk.restart(0)
+  shift.expect_recovered()
 }
