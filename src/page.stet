@@ -39,6 +39,11 @@ spec fn is_before(key: Str, right: Link?) -> Bool {
   if right is some(link) { key < link.limit } else { true }
 }
 
+// It has the other's level, limits and link.
+pub spec fn Page.is_placed_as(self, other: Page) -> Bool {
+  @level == other.level and @low == other.low and @right == other.right
+}
+
 // A page as it's saved. Reading one back checks its keys' order in one pass, where testing the
 // claims as they're written would compare every two keys.
 pub data SavedPage { level: Size, low: Text, right: Link?, entries: List<Entry>, state: State }
@@ -141,13 +146,23 @@ pub fn Page.child(self, at: Int) -> PageId {
 }
 
 // Returns the child to go down to. A branch's first key is its lower limit, so there is one.
-pub fn Page.child_for(self, key: Str) -> PageId { @child(@find(key) else (@position(key) - 1)) }
+pub fn Page.child_for(self, key: Str) -> PageId {
+  // It's the last child whose range begins at the key or before it.
+  claim any chosen in @entries {
+    chosen.content == :child(result)
+      and chosen.key <= key
+      and every other in @entries { other.key <= chosen.key or key < other.key }
+  }
+
+  @child(@find(key) else (@position(key) - 1))
+}
 
 // Adds an entry, or replaces the one that has its key.
 pub fn Page.put(edit self, take entry: Entry) {
   claim @entries.has(old entry)
   claim every kept in old @entries { kept.key == (old entry).key or @entries.has(kept) }
   claim every now in @entries { now == old entry or (old @entries).has(now) }
+  claim @is_placed_as(old self) and @state == old @state
 
   if not @covers(entry.key) { panic("a key goes in the page whose range has it") }
   if @find(entry.key) is some(at) {
@@ -160,6 +175,7 @@ pub fn Page.put(edit self, take entry: Entry) {
 pub fn Page.delete(edit self, key: Str) {
   claim every kept in old @entries { kept.key == key or @entries.has(kept) }
   claim every now in @entries { now.key != key and (old @entries).has(now) }
+  claim @is_placed_as(old self) and @state == old @state
 
   if @find(key) is some(at) { _ = @entries.remove(at) }
 }
@@ -171,6 +187,8 @@ pub fn Page.split(edit self, new_id: PageId) -> Page {
   claim @low == old @low and result.right == old @right
   claim @right == Link { limit: result.low, page: new_id }
   claim @state == :splitting and result.state == :settled
+  claim @level == old @level and result.level == @level
+  claim @entries.size > 0 and result.entries.size > 0 and result.entries[0].key == result.low
 
   entries = @entries.split_off(@entries.size / 2)
   low = copy entries[0].key
@@ -188,6 +206,8 @@ pub fn Page.post(edit self, edit child: Page) {
     and @entries.has(Entry { key: link.limit, content: :child(link.page) })
   claim @entries.size == old @entries.size + 1
   claim every kept in old @entries { @entries.has(kept) }
+  claim every now in @entries { now.key == child.right?.limit or (old @entries).has(now) }
+  claim @is_placed_as(old self) and @state == old @state and child.is_placed_as(old child)
 
   link = child.link()
   if @find(link.limit) is not none { panic("the parent already knows of this split") }
@@ -202,6 +222,9 @@ pub fn Page.detach(edit self, edit left: Page, edit right: Page) {
   claim left.state == :absorbing and left.entries == old left.entries
   claim right.state == :leaving and right.entries == old right.entries
   claim every kept in old @entries { @entries.has(kept) == (kept.key != right.low) }
+  claim every now in @entries { (old @entries).has(now) }
+  claim @is_placed_as(old self) and @state == old @state
+  claim left.is_placed_as(old left) and right.is_placed_as(old right)
 
   @delete(right.low)
   left.state = :absorbing
@@ -214,6 +237,7 @@ pub fn Page.absorb(edit self, own_id: PageId, edit right: Page) {
   claim @entries == old @entries + old right.entries
   claim @low == old @low and @right == old right.right
   claim @state == :settled and right.state == :removed(own_id)
+  claim @level == old @level and right.low == old right.low and right.entries.is_empty()
 
   if @link().limit != right.low or right.low < @low { panic("the two pages are neighbors") }
   @entries.append(replace(edit right.entries, []))
