@@ -39,6 +39,20 @@ spec fn is_before(key: Str, right: Link?) -> Bool {
   if right is some(link) { key < link.limit } else { true }
 }
 
+// What the page has for a key.
+pub spec fn Page.content(self, key: Str) -> Content? {
+  opaque
+
+  claim every entry in @entries { entry.key != key or result == entry.content }
+  claim result is none or any entry in @entries { entry.key == key }
+  claim result is none or @spans(key)
+
+  @entries.first_where(entry => entry.key == key)?.content
+}
+
+// The key is within its limits.
+pub spec fn Page.spans(self, key: Str) -> Bool { @low <= key and is_before(key, @right) }
+
 // It has the other's level, limits and link.
 pub spec fn Page.is_placed_as(self, other: Page) -> Bool {
   @level == other.level and @low == other.low and @right == other.right
@@ -163,6 +177,9 @@ pub fn Page.put(edit self, take entry: Entry) {
   claim every kept in old @entries { kept.key == (old entry).key or @entries.has(kept) }
   claim every now in @entries { now == old entry or (old @entries).has(now) }
   claim @is_placed_as(old self) and @state == old @state
+  claim every key: Text {
+    @content(key) == if key == entry.key { some(entry.content) } else { (old self).content(key) }
+  }
 
   if not @covers(entry.key) { panic("a key goes in the page whose range has it") }
   if @find(entry.key) is some(at) {
@@ -176,6 +193,9 @@ pub fn Page.delete(edit self, key: Str) {
   claim every kept in old @entries { kept.key == key or @entries.has(kept) }
   claim every now in @entries { now.key != key and (old @entries).has(now) }
   claim @is_placed_as(old self) and @state == old @state
+  claim every other: Text {
+    @content(other) == if other == key { none } else { (old self).content(other) }
+  }
 
   if @find(key) is some(at) { _ = @entries.remove(at) }
 }
@@ -189,6 +209,9 @@ pub fn Page.split(edit self, new_id: PageId) -> Page {
   claim @state == :splitting and result.state == :settled
   claim @level == old @level and result.level == @level
   claim @entries.size > 0 and result.entries.size > 0 and result.entries[0].key == result.low
+  claim every key: Text {
+    (old self).content(key) == if key < result.low { @content(key) } else { result.content(key) }
+  }
 
   entries = @entries.split_off(@entries.size / 2)
   low = copy entries[0].key
@@ -208,6 +231,10 @@ pub fn Page.post(edit self, edit child: Page) {
   claim every kept in old @entries { @entries.has(kept) }
   claim every now in @entries { now.key == child.right?.limit or (old @entries).has(now) }
   claim @is_placed_as(old self) and @state == old @state and child.is_placed_as(old child)
+  claim child.right is some(link) and every key: Text {
+    @content(key)
+      == if key == link.limit { some(:child(link.page)) } else { (old self).content(key) }
+  }
 
   link = child.link()
   if @find(link.limit) is not none { panic("the parent already knows of this split") }
@@ -225,6 +252,9 @@ pub fn Page.detach(edit self, edit left: Page, edit right: Page) {
   claim every now in @entries { (old @entries).has(now) }
   claim @is_placed_as(old self) and @state == old @state
   claim left.is_placed_as(old left) and right.is_placed_as(old right)
+  claim every key: Text {
+    @content(key) == if key == right.low { none } else { (old self).content(key) }
+  }
 
   @delete(right.low)
   left.state = :absorbing
@@ -238,6 +268,10 @@ pub fn Page.absorb(edit self, own_id: PageId, edit right: Page) {
   claim @low == old @low and @right == old right.right
   claim @state == :settled and right.state == :removed(own_id)
   claim @level == old @level and right.low == old right.low and right.entries.is_empty()
+  claim every key: Text {
+    @content(key)
+      == if key < right.low { (old self).content(key) } else { (old right).content(key) }
+  }
 
   if @link().limit != right.low or right.low < @low { panic("the two pages are neighbors") }
   @entries.append(replace(edit right.entries, []))

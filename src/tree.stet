@@ -1,6 +1,7 @@
 // The tree's pages in memory, and the steps that change them. This module does no input or output.
 import bytes { Bytes }
 import ./page { Entry, Page, PageId }
+import ./whole { Whole }
 
 // Each half of a split needs two keys, since a branch with only one child counts as empty.
 pub type Capacity = Int where it >= 4, "must be at least 4"
@@ -32,6 +33,22 @@ pub fn Step.new_page(self) -> PageId? {
   if self is :split(_, id) | :grow(id, _, _) { id } else { none }
 }
 
+// No worker takes such a step.
+pub spec fn Step.overwrites_itself(self) -> Bool {
+  self is :split(left, added) | :grow(added, left, _) and left == added
+}
+
+pub spec fn Step.touches(self, id: PageId) -> Bool {
+  match self {
+    :put(only, _, _) | :delete(only, _) | :shrink(only, _) => id == only
+    :split(first, second)
+      | :post(first, second, _)
+      | :grow(first, second, _)
+      | :unlink(first, second) => id == first or id == second
+    :detach(parent, left, right) => id == parent or id == left or id == right
+  }
+}
+
 // A removed page, and the tree's step count just before it was removed.
 pub data Removal { page: PageId, step: Size }
 
@@ -59,6 +76,17 @@ pub type Tree {
   pub readonly unsaved: Set<PageId> = Set(),
 }
 
+pub spec fn Tree.whole(self, saved: List<Page>) -> Whole {
+  Whole { meta: @meta, loaded: @pages, saved }
+}
+
+// Each page in memory is either listed as unsaved, or is the same as its saved copy.
+pub spec fn Tree.is_backed_by(self, saved: List<Page>) -> Bool {
+  every id: PageId {
+    not @pages.has(id) or @unsaved.has(id) or @pages.get(id) == saved.get(id)
+  }
+}
+
 pub fn Tree.new(capacity: Capacity) -> Tree {
   var tree = Tree { meta: Meta { capacity } }
   tree.pages[0] = page.first_leaf()
@@ -70,18 +98,36 @@ pub fn Tree.new(capacity: Capacity) -> Tree {
 pub fn Tree.resume(take meta: Meta) -> Tree { Tree { meta } }
 
 pub fn Tree.page(self, id: PageId) -> read Page {
+  claim every saved: List<Page> {
+    if succeeds { result == @whole(saved).page(id) }
+  }
+
   @pages.get(id) else fail NotInMemory { page: id }
 }
 
-pub fn Tree.load(edit self, id: PageId, take saved: Page) {
+pub fn Tree.load(edit self, id: PageId, take contents: Page) {
   require not @pages.has(id)
+  claim every saved: List<Page> {
+    if (old self).is_backed_by(saved) and saved.get(id) == contents {
+      @is_backed_by(saved) and @whole(saved).is_same_as((old self).whole(saved))
+    }
+  }
 
-  @pages[id] = saved
+  @pages[id] = contents
 }
 
 pub fn Tree.mark_saved(edit self) { @unsaved.clear() }
 
-pub fn Tree.unload_saved(edit self) { @pages.retain((id, _) => @unsaved.has(id)) }
+pub fn Tree.unload_saved(edit self) {
+  // Dropping pages from memory loses no change.
+  claim every saved: List<Page> {
+    if (old self).is_backed_by(saved) {
+      @is_backed_by(saved) and @whole(saved).is_same_as((old self).whole(saved))
+    }
+  }
+
+  @pages.retain((id, _) => @unsaved.has(id))
+}
 
 pub fn Tree.is_full(self, current: Page) -> Bool { current.entries.size >= @meta.capacity }
 
@@ -95,6 +141,16 @@ pub fn Tree.spare_page(self, horizon: Size) -> PageId {
 
 pub fn Tree.apply(edit self, step: Step) {
   claim if fails { identical(self, old self) }
+  claim every saved: List<Page> {
+    if succeeds and not step.overwrites_itself() {
+      @whole(saved).follows((old self).whole(saved), step)
+    }
+  }
+
+  // The next checkpoint will save every page that it changes.
+  claim every saved: List<Page> {
+    if (old self).is_backed_by(saved) { @is_backed_by(saved) }
+  }
 
   changed = step.changed_pages()
   for id in changed { _ = @page(id) }
