@@ -1,6 +1,7 @@
 // The tree's pages in memory, and the steps that change them. This module does no input or output.
 import bytes { Bytes }
 import ./page { Entry, Page, PageId }
+import ./sound
 import ./whole { Whole }
 
 // Each half of a split needs two keys, since a branch with only one child counts as empty.
@@ -88,6 +89,10 @@ pub spec fn Tree.is_backed_by(self, saved: List<Page>) -> Bool {
 }
 
 pub fn Tree.new(capacity: Capacity) -> Tree {
+  claim every saved: List<Page> {
+    sound.is_sound(result.whole(saved)) and result.is_backed_by(saved)
+  }
+
   var tree = Tree { meta: Meta { capacity } }
   tree.pages[0] = page.first_leaf()
   tree.unsaved.add(0)

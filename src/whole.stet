@@ -12,6 +12,11 @@ pub spec fn Whole.page(self, id: PageId) -> Page {
   @loaded.get(id) else @saved.get(id) else page.first_leaf()
 }
 
+// The page is part of the tree.
+pub spec fn Whole.has(self, id: PageId) -> Bool {
+  id < @meta.page_count and @page(id).state is not :removed(_)
+}
+
 pub spec fn Whole.free(self) -> [Removal] { @meta.free.items() }
 
 pub spec fn Whole.is_same_as(self, other: Whole) -> Bool {
