@@ -163,7 +163,7 @@ pub fn Page.child(self, at: Int) -> PageId {
 pub fn Page.child_for(self, key: Str) -> PageId {
   // It's the last child whose range begins at the key or before it.
   claim any chosen in @entries {
-    chosen.content == :child(result)
+    @content(chosen.key) == :child(result)
       and chosen.key <= key
       and every other in @entries { other.key <= chosen.key or key < other.key }
   }

@@ -164,3 +164,20 @@ pub proof fn stays_sound(was: Whole, step: Step, now: Whole) {
   if step is :unlink(left, right) { unlink_is_sound(was, left, right, now) }
   if step is :shrink(root, child) { shrink_is_sound(was, root, child, now) }
 }
+
+pub proof fn next_entries_are_siblings(
+  tree: Whole,
+  parent: PageId,
+  at: Int,
+  left: PageId,
+  right: PageId,
+) {
+  spec entries = tree.page(parent).entries
+
+  require entries.get(at)?.content == :child(left), entries.get(at + 1)?.content == :child(right)
+
+  claim if is_sound(tree) and tree.has(parent) { are_siblings(tree, parent, left, right) }
+
+  prove tree.page(parent).content(entries[at].key) == :child(left)
+  prove tree.page(parent).content(entries[at + 1].key) == :child(right)
+}

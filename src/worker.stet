@@ -1,6 +1,8 @@
 // One request on its way through the tree. It holds no lock, so between any two of its steps it can
 // be paused or killed, and others can change the pages that it's about to visit.
+import ./conduct { is_repair, is_upkeep }
 import ./page { Page, PageId }
+import ./sound { is_sound }
 import ./tree { Step, Tree }
 
 pub type Request =
@@ -87,8 +89,37 @@ type View { tree: read Tree, spare: PageId }
 
 fn View.page(self, id: PageId) -> read Page { @tree.page(id) }
 
+// The tree is sound, and has the worker's page but not the spare one.
+spec fn View.is_sound_at(self, saved: List<Page>, place: Place) -> Bool {
+  whole = @tree.whole(saved)
+  is_sound(whole)
+    and whole.has(place.page)
+    and not whole.has(@spare)
+    and (place.parent else 0) < whole.meta.page_count
+}
+
+spec fn View.is_empty_at(self, saved: List<Page>, place: Place) -> Bool {
+  here = @tree.whole(saved).page(place.page)
+  @is_sound_at(saved, place) and here.state == :settled and here.is_empty()
+}
+
+spec fn View.is_child_at(self, saved: List<Page>, parent: PageId, at: Int, id: PageId) -> Bool {
+  @tree.whole(saved).page(parent).entries.get(at)?.content == :child(id)
+}
+
 fn View.next_event(self, request: Request, place: Place) -> Event {
   claim if succeeds and result.new_page() is some(added) { added == @spare }
+  claim every saved: List<Page> {
+    whole = @tree.whole(saved)
+    is_reachable = @is_sound_at(saved, place) or whole.page(place.page).state is :removed(_)
+    if succeeds and is_reachable and whole.page(place.page).low <= request.key() {
+      conduct.is_proper(whole, request, place.page, result)
+    }
+  }
+
+  claim every saved: List<Page> {
+    if succeeds and request.is_writer() { conduct.helps_first(@tree.whole(saved), place, result) }
+  }
 
   id = place.page
   here = @page(id)
@@ -117,6 +148,8 @@ fn View.next_event(self, request: Request, place: Place) -> Event {
 
 // A scan remembers a key and not a position, so it doesn't matter if keys move while it's paused.
 fn read_batch(leaf: Page, from: Str, before: Text?) -> Batch {
+  claim conduct.is_batch_of(leaf, from, before, result)
+
   end = if before is some(limit) { leaf.position(limit) } else { leaf.entries.size }
   var rows = List<(Text, Text)>()
   for at in leaf.position(from)..end { rows.push((leaf.entries[at].key, leaf.value(at))) }
@@ -132,6 +165,18 @@ fn View.split(self, id: PageId) -> Event { :changed(:split(id, @spare)) }
 
 // Returns what a writer has to do before it may use this page, if anything.
 fn View.unfinished_work(self, place: Place) -> Event? {
+  claim every saved: List<Page> {
+    if succeeds and @is_sound_at(saved, place) and result is some(event) {
+      is_repair(@tree.whole(saved), event)
+    }
+  }
+
+  claim every saved: List<Page> {
+    if succeeds {
+      (result is none) == (@tree.whole(saved).page(place.page).state == :settled)
+    }
+  }
+
   here = @page(place.page)
   match here.state {
     :settled => none
@@ -143,6 +188,14 @@ fn View.unfinished_work(self, place: Place) -> Event? {
 }
 
 fn View.complete_split(self, place: Place) -> Event {
+  claim every saved: List<Page> {
+    if succeeds
+        and @is_sound_at(saved, place)
+        and @tree.whole(saved).page(place.page).state == :splitting {
+      is_repair(@tree.whole(saved), result)
+    }
+  }
+
   left = place.page
   right = @page(left).link().page
   if left == @tree.meta.root { return :changed(:grow(@spare, left, right)) }
@@ -155,6 +208,12 @@ fn View.complete_split(self, place: Place) -> Event {
 
 // Returns the next step toward removing an empty page, or none if it has to stay for now.
 fn View.begin_removal(self, place: Place) -> Event? {
+  claim every saved: List<Page> {
+    if succeeds and @is_empty_at(saved, place) and result is some(event) {
+      is_upkeep(@tree.whole(saved), place.page, event)
+    }
+  }
+
   if place.page == @tree.meta.root { return @shrink(place) }
 
   (parent, at) = @settled_parent(place) else return :restarted(place.page)
@@ -164,18 +223,44 @@ fn View.begin_removal(self, place: Place) -> Event? {
 
 // Returns the next step toward joining the child at this position with the one after it.
 fn View.join_children(self, place: Place, parent: PageId, at: Int) -> Event? {
-  left = @page(parent).child(at)
-  right = @page(parent).child(at + 1)
-  for child in [left, right] {
-    if @unfinished_work(Place { ..place, page: child }) is some(event) { return event }
+  claim every saved: List<Page> {
+    is_either =
+      @is_child_at(saved, parent, at, place.page) or @is_child_at(saved, parent, at + 1, place.page)
+    if succeeds
+        and @is_sound_at(saved, place)
+        and @tree.whole(saved).has(parent)
+        and is_either
+        and result is some(event) {
+      is_upkeep(@tree.whole(saved), place.page, event)
+    }
   }
 
+  left = @page(parent).child(at)
+  right = @page(parent).child(at + 1)
+  prove every saved: List<Page> {
+    whole = @tree.whole(saved)
+    if is_sound(whole) and whole.has(parent) { sound.are_siblings(whole, parent, left, right) }
+  } by {
+    sound.next_entries_are_siblings(@tree.whole(saved), parent, at, left, right)
+  }
+
+  if @unfinished_work(Place { ..place, page: left }) is some(event) { return event }
+  if @unfinished_work(Place { ..place, page: right }) is some(event) { return event }
   if not @tree.meta.should_join(@page(left), @page(right)) { return none }
 
   :changed(:detach(parent, left, right))
 }
 
 fn View.shrink(self, place: Place) -> Event? {
+  claim every saved: List<Page> {
+    if succeeds
+        and @is_empty_at(saved, place)
+        and place.page == @tree.meta.root
+        and result is some(event) {
+      is_repair(@tree.whole(saved), event)
+    }
+  }
+
   root = @tree.meta.root
   if @page(root).is_leaf() { return none }
 
@@ -186,6 +271,14 @@ fn View.shrink(self, place: Place) -> Event? {
 // Returns the branch that the worker came down from and the page's position in it, if that's still
 // its parent and has no unfinished work. Otherwise the worker has to start again from the root.
 fn View.settled_parent(self, place: Place) -> (PageId, Size)? {
+  claim every saved: List<Page> {
+    if succeeds and @is_sound_at(saved, place) and result is some((parent, at)) {
+      sound.is_child(@tree.whole(saved), parent, place.page)
+        and @is_child_at(saved, parent, at, place.page)
+        and @tree.whole(saved).page(parent).state == :settled
+    }
+  }
+
   id = try place.parent
   parent = @page(id)
   at = try parent.find(@page(place.page).low)

@@ -1,0 +1,106 @@
+// What a worker may do and answer in one step, given the tree as it is then. Nothing here runs.
+import ./page { Page, PageId }
+import ./sound { allows, is_held, is_leaf_for }
+import ./whole { Whole }
+import ./worker { Batch, Event, Place, Request }
+
+// The pages that it remembers are held for it, and it isn't to the right of its key.
+pub spec fn is_on_course(tree: Whole, place: Place, key: Str) -> Bool {
+  place.since <= tree.meta.step_count
+    and is_held(tree, place.page, place.since)
+    and (if place.parent is some(parent) { is_held(tree, parent, place.since) } else { true })
+    and tree.page(place.page).low <= key
+}
+
+// A worker with this request may do this at this page.
+pub spec fn is_proper(tree: Whole, request: Request, id: PageId, event: Event) -> Bool {
+  here = tree.page(id)
+  key = request.key()
+  match event {
+    :forwarded(_, to) => here.state == :removed(to)
+    :went_right(_, to) =>
+      tree.has(id) and here.right is some(link) and link.page == to and link.limit <= key
+    :went_down(from, to) => from == id and sound.is_child(tree, id, to) and tree.page(to).low <= key
+    :found(sought, value) => is_leaf_for(tree, id, key)
+      and (request == :get(sought) or (request == :delete(sought) and value is none))
+      and (if value is some(text) {
+        here.content(key) == :value(text)
+      } else {
+        here.content(key) is none
+      })
+    :scanned(batch) => is_leaf_for(tree, id, key)
+      and request is :scan(from, before)
+      and is_batch_of(here, from, before, batch)
+    :changed(:put(leaf, written, value)) =>
+      request == :put(written, value) and is_leaf_for(tree, leaf, key)
+    :changed(:delete(leaf, deleted)) => request == :delete(deleted) and is_leaf_for(tree, leaf, key)
+    :changed(_) | :restarted(_) => request.is_writer() and is_upkeep(tree, id, event)
+    :tidied => request is :tidy(_)
+  }
+}
+
+// A writer doesn't use or pass a marked page. It completes that work, or makes room in the parent
+// to do so, or starts again from the root.
+pub spec fn helps_first(tree: Whole, place: Place, event: Event) -> Bool {
+  match tree.page(place.page).state {
+    :splitting => match event {
+      :changed(:post(_, left, _) | :grow(_, left, _)) => left == place.page
+      :changed(:split(parent, _)) =>
+        place.parent == parent and tree.page(parent).entries.size >= tree.meta.capacity
+      :restarted(_) => place.page != tree.meta.root and not knows_settled_parent(tree, place)
+      else => false
+    }
+    :absorbing => event is :changed(:unlink(left, _)) and left == place.page
+    :leaving => event is :restarted(_)
+    :settled | :removed(_) => true
+  }
+}
+
+pub spec fn knows_settled_parent(tree: Whole, place: Place) -> Bool {
+  id = place.parent else return false
+  parent = tree.page(id)
+  parent.state == :settled and parent.content(tree.page(place.page).low) == :child(place.page)
+}
+
+// It starts again from the root, or takes a step that only changes the tree's shape.
+pub spec fn is_upkeep(tree: Whole, id: PageId, event: Event) -> Bool {
+  if event is :changed(:detach(parent, left, right)) {
+    allows(tree, :detach(parent, left, right)) and (id == left or id == right)
+  } else {
+    is_repair(tree, event)
+  }
+}
+
+// The same, except that it doesn't begin a removal.
+pub spec fn is_repair(tree: Whole, event: Event) -> Bool {
+  match event {
+    :changed(:put(_, _, _) | :delete(_, _) | :detach(_, _, _)) => false
+    :changed(step) => allows(tree, step)
+    else => event is :restarted(_)
+  }
+}
+
+// The batch has all that the leaf has in the scan's range, in order. It only ends the scan if the
+// leaf reaches to the end of that range.
+pub spec fn is_batch_of(leaf: Page, from: Str, before: Text?, batch: Batch) -> Bool {
+  ends_well = if leaf.right is some(link) and is_within(link.limit, "", before) {
+    batch.before == link.limit and batch.next == link.page
+  } else {
+    batch.before == before and batch.next is none
+  }
+
+  batch.from == from and ends_well and is_in_order(batch) and every key: Text {
+    every value: Text {
+      batch.rows.has((key, value))
+        == (is_within(key, from, batch.before) and leaf.content(key) == :value(value))
+    }
+  }
+}
+
+pub spec fn is_within(key: Str, from: Str, before: Text?) -> Bool {
+  from <= key and not (before is some(limit) and limit <= key)
+}
+
+pub spec fn is_in_order(batch: Batch) -> Bool {
+  every at in 1..batch.rows.size { batch.rows[at - 1].0 < batch.rows[at].0 }
+}
