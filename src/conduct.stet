@@ -2,7 +2,7 @@
 import ./page { Page, PageId }
 import ./sound { allows, is_held, is_leaf_for }
 import ./whole { Whole }
-import ./worker { Batch, Event, Place, Request }
+import ./worker { Batch, Event, Place, Request, Worker }
 
 // The pages that it remembers are held for it, and it isn't to the right of its key.
 pub spec fn is_on_course(tree: Whole, place: Place, key: Str) -> Bool {
@@ -36,6 +36,18 @@ pub spec fn is_proper(tree: Whole, request: Request, id: PageId, event: Event) -
     :changed(:delete(leaf, deleted)) => request == :delete(deleted) and is_leaf_for(tree, leaf, key)
     :changed(_) | :restarted(_) => request.is_writer() and is_upkeep(tree, id, event)
     :tidied => request is :tidy(_)
+  }
+}
+
+// A worker keeps its request until that's answered or committed, and then never repeats it. A scan
+// goes on from just where its batch ended.
+pub spec fn goes_on(request: Request, event: Event, next: Worker) -> Bool {
+  match event {
+    :scanned(Batch { before: some(limit), next: some(_), .. }) => not next.is_done
+      and if request is :scan(_, before) { next.request == :scan(limit, before) } else { true }
+    :changed(:delete(_, key)) => next.is_done or next.request == :tidy(key)
+    :changed(:put(_, _, _)) | :found(_, _) | :scanned(_) | :tidied => next.is_done
+    else => not next.is_done and next.request == request
   }
 }
 

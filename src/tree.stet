@@ -214,5 +214,9 @@ fn Tree.add_page(edit self, id: PageId, take added: Page) {
 }
 
 fn Tree.retire(edit self, id: PageId) {
+  // No worker that's under way left the root after this step count.
+  claim @meta.free.items()
+    == (old @meta).free.items() + [Removal { page: id, step: old @meta.step_count }]
+
   @meta.free.push_back(Removal { page: id, step: @meta.step_count })
 }

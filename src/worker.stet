@@ -4,6 +4,7 @@ import ./conduct { is_repair, is_upkeep }
 import ./page { Page, PageId }
 import ./sound { is_sound }
 import ./tree { Step, Tree }
+import ./whole { Whole }
 
 pub type Request =
   | get(key: Text)
@@ -51,10 +52,34 @@ pub type Worker {
 
 pub fn Worker.new(take request: Request) -> Worker { Worker { request } }
 
+pub spec fn Worker.next_page(self, tree: Whole) -> PageId { @place?.page else tree.meta.root }
+
+pub spec fn Worker.is_on_course(self, tree: Whole) -> Bool {
+  place = @place else return true
+  conduct.is_on_course(tree, place, @request.key())
+}
+
 // `horizon` is the earliest `since` of any worker, this one included.
 pub fn Worker.step(edit self, edit tree: Tree, horizon: Size) -> Event {
   require not @is_done
   claim if succeeds and result.new_page() is some(added) { added == (old tree).spare_page(horizon) }
+
+  // A step that needs a page to be loaded can be tried again.
+  claim if fails { identical(self, old self) and identical(tree, old tree) }
+  claim if succeeds and result is not :changed(_) { identical(tree, old tree) }
+  claim if succeeds and @place is some(now) {
+    now.since == ((old @place)?.since else (old tree).meta.step_count)
+  }
+
+  claim every saved: List<Page> {
+    was = (old tree).whole(saved)
+    if succeeds and is_sound(was) and (old self).is_on_course(was) {
+      conduct.is_proper(was, old @request, (old self).next_page(was), result)
+        and conduct.goes_on(old @request, result, self)
+        and @is_on_course(was)
+        and if result is :changed(step) { sound.is_fair_step(was, step, tree.whole(saved)) }
+    }
+  }
 
   place = @place else Place { page: tree.meta.root, parent: none, since: tree.meta.step_count }
   event = View { tree, spare: tree.spare_page(horizon) }.next_event(@request, place)
@@ -64,6 +89,20 @@ pub fn Worker.step(edit self, edit tree: Tree, horizon: Size) -> Event {
 }
 
 fn Worker.move_on(edit self, place: Place, event: Event, tree: Tree) {
+  // Its place keeps the time at which it left the root, and so its hold on removed pages.
+  claim @place is none or @place == old @place or @place?.since == place.since
+  claim if succeeds and not old @is_done { conduct.goes_on(old @request, event, self) }
+  claim every was: Whole {
+    is_ready =
+      (old self).is_on_course(was) and conduct.is_on_course(was, place, (old @request).key())
+    if succeeds
+        and is_sound(was)
+        and is_ready
+        and conduct.is_proper(was, old @request, place.page, event) {
+      @is_on_course(was)
+    }
+  }
+
   match event {
     :went_down(from, to) => @place = Place { ..place, page: to, parent: from }
     :went_right(_, to) | :forwarded(_, to) => @place = Place { ..place, page: to }
