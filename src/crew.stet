@@ -1,17 +1,47 @@
 // The workers that are under way. All steps go through here, because whether a removed page may be
 // reused depends on every worker.
-import ./page { PageId }
-import ./tree { Tree }
+part proofs/crew
+
+import ./conduct
+import ./page { Page, PageId }
+import ./promises
+import ./sound
+import ./tree { Step, Tree }
+import ./whole { Whole }
 import ./worker { Event, Request, Worker }
 
 pub type WorkerId = Size
 
 pub type Crew { pub readonly workers: Map<WorkerId, Worker> = Map(), next_id: WorkerId = 0 }
 
-pub fn Crew.new() -> Crew { Crew {} }
+// The tree is sound, and no worker is lost in it. Every step relies on this, and keeps it true.
+pub spec fn Crew.is_safe(self, tree: Whole) -> Bool {
+  sound.is_sound(tree) and every _, runner in @workers { runner.is_on_course(tree) }
+}
+
+pub fn Crew.new() -> Crew {
+  claim every tree: Whole { result.is_safe(tree) == sound.is_sound(tree) }
+
+  Crew {}
+}
+
+// So it makes no difference to paused workers if pages are loaded, saved or dropped from memory.
+pub proof fn only_pages_matter(workers: Crew, was: Whole, now: Whole) {
+  require workers.is_safe(was), now.is_same_as(was)
+  claim workers.is_safe(now)
+  claim every key: Text {
+    every value: Text {
+      promises.holds(now, key, value) == promises.holds(was, key, value)
+    }
+  }
+}
 
 // Adds a worker, which does nothing until it's given a step.
 pub fn Crew.start(edit self, take request: Request) -> WorkerId {
+  claim every tree: Whole {
+    if (old self).is_safe(tree) { @is_safe(tree) }
+  }
+
   id = @next_id
   @next_id += 1
   @workers[id] = Worker.new(request)
@@ -26,20 +56,58 @@ spec fn is_out_of_reach(id: PageId, tree: Tree, workers: Map<WorkerId, Worker>) 
   }
 }
 
+// The spec's three promises, for one step by one of these workers.
+pub spec fn Crew.keeps_promises(self, id: WorkerId, was: Whole, event: Event, now: Whole) -> Bool {
+  runner = @workers.get(id) else return false
+  if not promises.is_faithful(was, runner.request, event) { return false }
+
+  :changed(step) = event else return now.is_same_as(was)
+  promises.keeps_keys(was, step, now)
+    and promises.posts_once(was, step, now)
+    and every _, paused in @workers {
+      if step.new_page() is some(added) { not promises.could_land_on(was, paused, added) }
+    }
+}
+
 // Lets a worker take one step. After its last, it's no longer in `workers`.
 pub fn Crew.step(edit self, id: WorkerId, edit tree: Tree) -> Event {
   claim if succeeds and result.new_page() is some(added) {
     added == (old tree).meta.page_count or is_out_of_reach(added, old tree, old @workers)
   }
 
+  claim every saved: List<Page> {
+    was = (old tree).whole(saved)
+    now = tree.whole(saved)
+    if (old self).is_safe(was) {
+      @is_safe(now) and if succeeds { (old self).keeps_promises(id, was, result, now) }
+    }
+  }
+
+  claim if fails { identical(tree, old tree) }
+
   horizon = @horizon(tree)
   event = @workers[id].step(edit tree, horizon)
+  prove every saved: List<Page> {
+    if (old self).is_safe((old tree).whole(saved)) {
+      @is_safe(tree.whole(saved))
+        and (old self).keeps_promises(id, (old tree).whole(saved), event, tree.whole(saved))
+    }
+  } by {
+    step_is_safe(old self, (old tree).whole(saved), id, event, self, tree.whole(saved))
+  }
+
   if @workers[id].is_done { @kill(id) }
   event
 }
 
 // Ends a worker wherever it is. Nothing is undone, and nothing is completed for it.
-pub fn Crew.kill(edit self, id: WorkerId) { _ = @workers.swap_remove(id) }
+pub fn Crew.kill(edit self, id: WorkerId) {
+  claim every tree: Whole {
+    if (old self).is_safe(tree) { @is_safe(tree) }
+  }
+
+  _ = @workers.swap_remove(id)
+}
 
 // Returns the step count from which on removed pages may still be landed on.
 pub fn Crew.horizon(self, tree: Tree) -> Size {

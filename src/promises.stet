@@ -1,8 +1,10 @@
 // The spec's three promises, as they apply to one step of a sound tree. Nothing here runs.
+import ./conduct { is_within }
 import ./page { PageId }
 import ./sound { is_fair_step, is_held, is_leaf_for, is_sound }
 import ./tree { Step }
 import ./whole { Whole }
+import ./worker { Event, Place, Request, Worker }
 
 // Some page of the tree has this key with this value, whether or not a search would get there.
 pub spec fn holds(tree: Whole, key: Str, value: Str) -> Bool {
@@ -39,6 +41,34 @@ pub proof fn one_leaf_decides(tree: Whole, leaf: PageId) {
       }
     }
   }
+}
+
+// A get or a scan answers with just what the tree holds, and a worker writes only what it was asked
+// to.
+pub spec fn is_faithful(tree: Whole, request: Request, event: Event) -> Bool {
+  match event {
+    :found(key, answer) => key == request.key()
+      and every value: Text { holds(tree, key, value) == (answer == value) }
+    :scanned(batch) => batch.from == request.key()
+      and conduct.is_in_order(batch)
+      and every key: Text {
+        every value: Text {
+          batch.rows.has((key, value))
+            == (is_within(key, batch.from, batch.before) and holds(tree, key, value))
+        }
+      }
+    :changed(:put(_, key, value)) => request == :put(key, value)
+    :changed(:delete(_, key)) => request == :delete(key)
+    :changed(_) => request.is_writer()
+    else => true
+  }
+}
+
+pub proof fn proper_is_faithful(tree: Whole, request: Request, id: PageId, event: Event) {
+  require is_sound(tree), conduct.is_proper(tree, request, id, event)
+  claim is_faithful(tree, request, event)
+
+  one_leaf_decides(tree, id)
 }
 
 // This page was made by a split that's still unfinished.
@@ -106,5 +136,49 @@ pub proof fn heir_is_held(tree: Whole, id: PageId, since: Size) {
     is_held(tree, heir, since) and tree.page(heir).low <= tree.page(id).low
   } else {
     tree.has(id)
+  }
+}
+
+// Where a worker that's about to visit this page would be after following some heirs.
+pub spec fn heir_after(tree: Whole, id: PageId, hops: Size) -> PageId {
+  decreases hops
+
+  if hops > 0 and tree.page(id).state is :removed(heir) {
+    heir_after(tree, heir, hops - 1)
+  } else {
+    id
+  }
+}
+
+// The worker remembers this page, or would be sent there from the one that it's about to visit.
+pub spec fn could_land_on(tree: Whole, runner: Worker, id: PageId) -> Bool {
+  place = runner.place else return false
+  place.parent == id or any hops: Size { heir_after(tree, place.page, hops) == id }
+}
+
+proof fn every_heir_is_held(tree: Whole, id: PageId, since: Size, hops: Size) {
+  require is_sound(tree), is_held(tree, id, since)
+  decreases hops
+  claim is_held(tree, heir_after(tree, id, hops), since)
+
+  heir_is_held(tree, id, since)
+  if hops > 0 and tree.page(id).state is :removed(heir) {
+    every_heir_is_held(tree, heir, since, hops - 1)
+  }
+}
+
+pub proof fn paused_worker_is_safe(was: Whole, step: Step, now: Whole, runner: Worker) {
+  require is_fair_step(was, step, now), runner.is_on_course(was)
+  require if runner.place is some(place) { spares(was, step, place.since) }
+  claim runner.is_on_course(now)
+  claim if step.new_page() is some(added) { not could_land_on(was, runner, added) }
+
+  if runner.place is some(place) {
+    held_page_stays(was, step, now, place.page, place.since)
+    if place.parent is some(parent) { held_page_stays(was, step, now, parent, place.since) }
+    prove every hops: Size { step.new_page() != heir_after(was, place.page, hops) } by {
+      every_heir_is_held(was, place.page, place.since, hops)
+      held_page_stays(was, step, now, heir_after(was, place.page, hops), place.since)
+    }
   }
 }
