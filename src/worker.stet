@@ -2,6 +2,7 @@
 // be paused or killed, and others can change the pages that it's about to visit.
 import ./conduct { is_repair, is_upkeep }
 import ./page { Page, PageId }
+import ./progress
 import ./sound { is_sound }
 import ./tree { Step, Tree }
 import ./whole { Whole }
@@ -78,6 +79,15 @@ pub fn Worker.step(edit self, edit tree: Tree, horizon: Size) -> Event {
         and conduct.goes_on(old @request, result, self)
         and @is_on_course(was)
         and if result is :changed(step) { sound.is_fair_step(was, step, tree.whole(saved)) }
+    }
+  }
+
+  // Each step of a get or a scan either ends it, or brings it nearer to its end.
+  claim every saved: List<Page> {
+    was = (old tree).whole(saved)
+    is_searching = not (old @request).is_writer() and not @is_done
+    if succeeds and is_sound(was) and (old self).is_on_course(was) and is_searching {
+      progress.is_nearer(was, @next_page(was), (old self).next_page(was))
     }
   }
 
