@@ -3,6 +3,7 @@ import cli
 import io
 import system
 import ./audit { Flaw }
+import ./crew
 import ./inspect
 import ./log { Damaged }
 import ./referee { Violation }
@@ -12,6 +13,10 @@ import ./store { Store }
 import ./stress
 import ./tree { Capacity }
 import ./worker { Request }
+
+// The promises are proved of Crew.step, so nothing else takes a step, except to replay the log.
+claim never uses tree.Tree.apply except [worker.Worker.step, store.Store.replay]
+claim never uses worker.Worker.step except [crew.Crew.step]
 
 // Keeps keys and values in a B-link tree, in the folder DIR.
 data Options { folder: cli.File, command: Command }

@@ -75,6 +75,19 @@ pub fn trim(file: io.File, space: Space) { file.resize(offset(space.is_used.size
 
 // The page isn't durable until the file is synced.
 pub fn write_page(file: io.File, edit space: Space, contents: Page) -> Location {
+  // It doesn't write over a block that the last checkpoint or an earlier page uses.
+  claim before io.File.write_at(_, at, piece) {
+    at % block_size == 0 and piece.size <= block_size and not (old space).is_taken(at / block_size)
+  }
+
+  claim every other: u32 {
+    if (old space).is_taken(other) { space.is_taken(other) }
+  }
+
+  claim if succeeds {
+    every block in result.blocks { space.is_taken(block) }
+  }
+
   var saved = bytes.encode(contents)
   var location = Location { blocks: [], size: saved.size, checksum: crc.crc32(0, saved) }
   saved.grow_to(saved.size.round_up(block_size), 0)

@@ -106,6 +106,9 @@ pub fn Store.kill(edit self, id: WorkerId) { @crew.kill(id) }
 // Lets a worker take one step, and returns once what it did is durable. After a failure, the step
 // may or may not have been saved, and the store has to be opened again.
 pub fn Store.step(edit self, id: WorkerId) -> Event {
+  claim if succeeds and result is :changed(_) { log.Writer.add returned _ }
+  claim if succeeds { @unsynced.is_empty() }
+
   event = @step_unsynced(id)
   @sync()
   event
@@ -134,6 +137,8 @@ pub fn Store.put_unsynced(edit self, take key: Text, take value: Text) {
 }
 
 fn Store.step_unsynced(edit self, id: WorkerId) -> Event {
+  claim if succeeds and result is :changed(step) { @unsynced.last() == step }
+
   if @spent > @budget {
     if @writer is not none { @checkpoint() }
     @tree.unload_saved()
@@ -150,6 +155,10 @@ fn Store.step_unsynced(edit self, id: WorkerId) -> Event {
 }
 
 fn Store.sync(edit self) {
+  claim before log.Writer.add(_, record) { record == bytes.encode(old @unsynced) }
+  claim if succeeds and not (old @unsynced).is_empty() { log.Writer.add returned _ }
+  claim if fails { @writer is none } else { @unsynced.is_empty() }
+
   if @unsynced.is_empty() { return }
 
   var writer = @take_writer()
@@ -172,6 +181,8 @@ fn Store.checkpoint(edit self) {
 
 fn Store.save_checkpoint(edit self) {
   claim before log.restart(_, _) { io.File.sync returned _ }
+  claim before page_file.write_page(_, _, _) { io.File.sync never called }
+  claim before Tree.mark_saved(_) { log.restart returned _ }
 
   var space = Space.around(@locations)
   page_file.trim(@pages, space)
