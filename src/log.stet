@@ -33,11 +33,9 @@ pub fn parse(file: [u8]) -> Contents {
     at += header_size + record.size
   }
 
-  // Each record is synced before the next is written, so a crash can't explain a gap.
-  for later in at..file.size {
-    if frame_at(file, later, salt) is not none {
-      fail Damaged { what: "the log's record at byte {at} can't be read" }
-    }
+  // Each record is synced before the next is written, so a crash can only have torn the last.
+  if has_successor(file, at, salt) {
+    fail Damaged { what: "the log's record at byte {at} can't be read" }
   }
 
   Contents { checkpoint, records, is_bare: at == file.size and records.is_empty() }
@@ -45,15 +43,29 @@ pub fn parse(file: [u8]) -> Contents {
 
 fn salt_of(file: [u8]) -> u64? { (try file.strip_prefix(signature)).le64(0) }
 
+// Says whether something was written after the unreadable record that begins here.
+fn has_successor(file: [u8], at: Size, salt: u64) -> Bool {
+  if unchecked_frame_at(file, at, salt) is some(contents) {
+    return at + header_size + contents.size < file.size
+  }
+
+  any later in at..file.size { frame_at(file, later, salt) is not none }
+}
+
 fn frame_at(file: [u8], at: Size, salt: u64) -> [u8]? {
+  contents = try unchecked_frame_at(file, at, salt)
+  if file.load_le32(at + 8) == crc.crc32(0, contents) { contents } else { none }
+}
+
+// Checks only the frame's header, so the contents that it returns may be damaged.
+fn unchecked_frame_at(file: [u8], at: Size, salt: u64) -> [u8]? {
   header = try file.slice(at, at + header_size)
   size = header.load_le64(0)
   start = at + header_size
   if size > u64(file.size - start) { return none }
   if header.load_le32(12) != header_checksum(header[..12], at, salt) { return none }
 
-  contents = file[start..start + Int(size)]
-  if header.load_le32(8) == crc.crc32(0, contents) { contents } else { none }
+  file[start..start + Int(size)]
 }
 
 fn header_checksum(header: [u8], at: Size, salt: u64) -> u32 {

@@ -46,6 +46,12 @@ test "a changed byte anywhere before the last record is reported" {
   }
 }
 
+test "a damaged record is reported even if the last one, which follows it, was cut short" {
+  var file = log_with(["one", "two", "three"])
+  file[file.size - last_frame_size - 1] ^= 0x10
+  for lost in 1..last_frame_size { expect parse(file[..file.size - lost]) fails Damaged { .. } }
+}
+
 test "a record that's left over from an older log isn't read" {
   older = log_with(["one"])
   newer = log_with([])
