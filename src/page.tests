@@ -32,3 +32,12 @@ test "a parent leads to the new page only once the split is posted" {
   expect parent.child_for("") == 0 and parent.child_for("bz") == 0
   expect parent.child_for("c") == 7 and parent.child_for("d") == 7 and left.state == :settled
 }
+
+test "a saved page is refused if its keys are out of order, or outside its limits" {
+  (keys, is_valid) =
+    each(("b c", true), ("", true), ("c b", false), ("b b", false), ("a c", false), ("b d", false))
+  entries = keys.words().map(key => Entry { key, content: :value("") })
+  right = Link { limit: "d", page: 1 }
+  saved = SavedPage { level: 0, low: "b", right, entries, state: :settled }
+  expect (Page.from_stand_in(saved) is not none) == is_valid
+}

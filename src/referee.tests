@@ -129,3 +129,28 @@ test "the referee objects to each broken promise" {
   expect game.referee.observe(:changed(:post(2, 0, 1)), workers) fails Violation.not_posted_once(1)
   expect game.referee.observe(:changed(:split(0, 1)), workers) fails Violation.reused_early(1)
 }
+
+test "it objects to an old value, and to a scan or a survey that leaves something out" {
+  var game = game_with("a b c d e")
+  workers = game.bench.crew
+  game.referee.observe(:changed(:put(0, "a", "new")), workers)
+  expect game.referee.observe(:found("a", "a"), workers) fails Violation.wrong_answer("a")
+  expect game.referee.observe(:changed(:delete(0, "z")), workers) fails Violation.wrong_answer("z")
+
+  batch = Batch { from: "c", before: none, rows: [("c", "c"), ("e", "e")], next: none }
+  expect game.referee.observe(:scanned(batch), workers) fails Violation.wrong_answer("c")
+
+  survey = game.bench.survey()
+  expect game.referee.check_survey(Survey { ..survey, keys: 4 }) fails Violation.wrong_key_count
+  game.referee.observe(:changed(:split(1, 3)), workers)
+  expect game.referee.check_survey(survey) fails Violation.not_posted_once(3)
+}
+
+test "it objects to the reuse of a worker's parent, or of its page's heir" {
+  var game = game_with("a b c d e")
+  _ = game.bench.paused(:get("e"), 1)
+  workers = game.bench.crew
+  game.referee.observe(:changed(:unlink(0, 1)), workers)
+  id = each(0, 2)
+  expect game.referee.observe(:changed(:split(5, id)), workers) fails Violation.reused_early(id)
+}

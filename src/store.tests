@@ -170,6 +170,25 @@ test "create leaves an existing store alone" {
   expect create("db", 8) fails io.Error { reason: :exists, .. }
 }
 
+test "a block that still has what an older checkpoint put there is never read as data" {
+  writes = requests("a b c d e f g a d g a d g")
+  create("db", 4)
+  var versions = List<List<u8>>()
+  for request in writes {
+    var store = Store.open("db", :read_write)
+    store.perform(request, _ => {})
+    store.close()
+    versions.push(io.read("db/pages"))
+  }
+
+  latest = versions.pop() else panic("there were some writes")
+  for older in versions {
+    io.save("db/pages", latest)
+    io.open_to_write("db/pages").write_at(0, older)
+    expect recovered_rows(writes) fails Damaged { .. }
+  }
+}
+
 // A tree in memory that takes the same steps as the store, under the referee.
 data Twin { bench: Bench, referee: Referee }
 
