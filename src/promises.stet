@@ -27,8 +27,6 @@ pub spec fn keeps_keys(was: Whole, step: Step, now: Whole) -> Bool {
 pub proof fn no_key_is_lost(was: Whole, step: Step, now: Whole) {
   require is_fair_step(was, step, now)
   claim keeps_keys(was, step, now)
-
-  cases step
 }
 
 // The leaf whose range has a key speaks for the whole tree.
@@ -161,7 +159,6 @@ proof fn every_heir_is_held(tree: Whole, id: PageId, since: Size, hops: Size) {
   decreases hops
   claim is_held(tree, heir_after(tree, id, hops), since)
 
-  heir_is_held(tree, id, since)
   if hops > 0 and tree.page(id).state is :removed(heir) {
     every_heir_is_held(tree, heir, since, hops - 1)
   }
@@ -178,7 +175,6 @@ pub proof fn paused_worker_is_safe(was: Whole, step: Step, now: Whole, runner: W
     if place.parent is some(parent) { held_page_stays(was, step, now, parent, place.since) }
     prove every hops: Size { step.new_page() != heir_after(was, place.page, hops) } by {
       every_heir_is_held(was, place.page, place.since, hops)
-      held_page_stays(was, step, now, heir_after(was, place.page, hops), place.since)
     }
   }
 }
