@@ -83,7 +83,10 @@ pub fn Crew.step(edit self, id: WorkerId, edit tree: Tree) -> Event {
     }
   }
 
-  claim if fails { identical(tree, old tree) }
+  claim if fails { identical(tree, old tree) and @workers == old @workers }
+  claim every other: WorkerId {
+    other == id or @workers.get(other) == (old @workers).get(other)
+  }
 
   horizon = @horizon(tree)
   event = @workers[id].step(edit tree, horizon)

@@ -1,6 +1,7 @@
 // The tree's pages in memory, and the steps that change them. This module does no input or output.
 import bytes { Bytes }
 import ./page { Entry, Page, PageId }
+import ./promises
 import ./sound
 import ./whole { Whole }
 
@@ -91,6 +92,12 @@ pub spec fn Tree.is_backed_by(self, saved: List<Page>) -> Bool {
 pub fn Tree.new(capacity: Capacity) -> Tree {
   claim every saved: List<Page> {
     sound.is_sound(result.whole(saved)) and result.is_backed_by(saved)
+  }
+
+  claim every saved: List<Page> {
+    every key: Text {
+      every value: Text { not promises.holds(result.whole(saved), key, value) }
+    }
   }
 
   var tree = Tree { meta: Meta { capacity } }

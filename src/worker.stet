@@ -195,6 +195,25 @@ fn View.next_event(self, request: Request, place: Place) -> Event {
   }
 }
 
+// Once its page is in memory, a get always has a next step, which it chooses without a panic.
+pub proof fn get_can_go_on(tree: Tree, saved: List<Page>, spare: PageId, place: Place, key: Text) {
+  require is_sound(tree.whole(saved)), conduct.is_on_course(tree.whole(saved), place, key)
+  require tree.page(place.page) succeeds
+  claim View { tree, spare }.next_event(:get(key), place) returns _
+
+  here = tree.whole(saved).page(place.page)
+  prove tree.page(place.page) == here
+  prove here.find(key) returns _
+  if tree.whole(saved).has(place.page) {
+    prove every entry in here.entries { (entry.content is :value(_)) == here.is_leaf() } by {
+      prove here.content(entry.key) == entry.content
+    }
+
+    prove if here.is_leaf() and here.find(key) is some(at) { here.value(at) returns _ }
+    prove if not here.is_leaf() { here.child_for(key) returns _ }
+  }
+}
+
 // A scan remembers a key and not a position, so it doesn't matter if keys move while it's paused.
 fn read_batch(leaf: Page, from: Str, before: Text?) -> Batch {
   claim conduct.is_batch_of(leaf, from, before, result)

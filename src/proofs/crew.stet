@@ -34,6 +34,7 @@ proof fn step_is_safe(
     promises.no_key_is_lost(was, step, now)
     promises.no_split_is_forgotten_or_repeated(was, step, now)
     all_are_safe(before, was, step, now)
+
     // The worker that moved is at a page of the tree as it was, so it's safe for the same reason.
     all_are_safe(after, was, step, now)
   }
