@@ -8,6 +8,10 @@
   parent forgets the page, and then its left neighbor takes over its range.
 - **When is a page full?** Taken as a number of keys, which is chosen when the store is created. So
   keys and values have no limit on their size.
+- **Must a log that loses its end after a crash be reported?** Rule 6 says so, but it isn't today.
+  If the log is cut short, or wiped from some record's header to its end, before the next command
+  that writes, all of those steps are dropped, and not just the last. That looks just like one long
+  torn write. Telling them apart would take a second synced write for each step.
 
 ## Rules that must always hold
 1. Every key that I committed can be found between any two steps, with its latest value, and a key
