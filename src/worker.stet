@@ -82,6 +82,13 @@ pub fn Worker.step(edit self, edit tree: Tree, horizon: Size) -> Event {
     }
   }
 
+  claim every saved: List<Page> {
+    start = old @place else Place { page: (old tree).meta.root, parent: none, since: 0 }
+    if succeeds and (old @request).is_writer() {
+      conduct.helps_first((old tree).whole(saved), start, result)
+    }
+  }
+
   // Each step of a get or a scan either ends it, or brings it nearer to its end.
   claim every saved: List<Page> {
     was = (old tree).whole(saved)
