@@ -1,4 +1,5 @@
 // These tests run the real main on a simulated machine.
+import shlex
 import server/scenarios { CommandResult, check_all_or_nothing, check_concurrent, run_command }
 
 // Runs a scene that has a store called db, with four keys to a page and these keys in it.
@@ -16,6 +17,9 @@ fn output(arguments: Str, input: Str = "") -> Text {
   expect outcome.exit_code == 0 and outcome.stderr == ""
   outcome.stdout
 }
+
+// Quotes these bytes, and escapes them as the runtime does in a real command line.
+fn as_argument(typed: [u8]) -> Text { shlex.quote(system.decode_file_name(typed)) }
 
 fn refusal(exit_code: Int, message: Str) -> CommandResult {
   CommandResult { exit_code, stderr: "blink: {message}\n" }
@@ -36,6 +40,19 @@ test "keys and values may be empty, long or full of odd characters" with scenari
     input = "\tempty key\n" + `a\tb\\` + "\t" + `é\n` + "\n{"k".repeat(9000)}\t\n"
     expect output("db load", input) == "" and output("db scan") == input
     expect output("db get 'a\tb\\'") == "é\n\n"
+  })
+}
+
+test "get finds a loaded key that has a private-use character" with scenarios {
+  with_store("\u{10feff}", () => {
+    expect output("db get {as_argument("\u{10feff}")}") == "\u{10feff}\n"
+  })
+}
+
+test "a value that isn't UTF-8 is refused" with scenarios {
+  with_store("", () => {
+    expect run_command("db put drink {as_argument(concat(["caf", [0xe9]]))}").exit_code == 2
+    expect output("db scan") == ""
   })
 }
 
