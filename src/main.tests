@@ -56,6 +56,50 @@ test "a value that isn't UTF-8 is refused" with scenarios {
   })
 }
 
+// Part of an argument. The runtime uses the characters from U+10FE80 on to escape bytes.
+type Piece = byte(u8) | char(Char) | escape(u8)
+
+fn bytes_of(pieces: [Piece]) -> List<u8> {
+  var all = List<u8>()
+  for piece in pieces {
+    match piece {
+      :byte(byte) => all.push(byte)
+      :char(char) => all.extend("{char}")
+      :escape(byte) => all.extend("{Char.of(0x10fe00 + u32(byte)) else panic("it's a character")}")
+    }
+  }
+
+  all.filter(byte => byte != 0)  // No command line can hold a zero byte.
+}
+
+test "each command takes an argument as it was typed, or refuses it if it isn't text" (
+  pieces: [Piece; 2],
+) with scenarios {
+  typed = concat(["k", bytes_of(pieces)])
+  word = as_argument(typed)
+  with_store("", () => {
+    text = typed.utf8() else {
+      for command in ["put {word} v", "put k {word}", "get {word}", "delete {word}"] {
+        expect run_command("db {command}").exit_code == 2
+      }
+
+      for option in ["from", "before"] {
+        expect run_command("db scan --{option} {word}").exit_code == 2
+      }
+
+      expect output("db scan") == ""
+      return
+    }
+
+    row = rows.format(text, text)
+    next = as_argument("{text}\u{1}")
+    expect output("db put {word} {word}") == "" and output("db get {word}") == "{text}\n"
+    expect output("db scan --from {word} --before {next}") == row
+    expect output("db scan --from {next}") + output("db scan --before {word}") == ""
+    expect output("db delete {word}") + output("db scan") == ""
+  })
+}
+
 test "a bad row is refused, and none of the rows are loaded" with scenarios {
   with_store("", () => {
     expect run_command("db load", input: "a\t1\nb 2\n")
