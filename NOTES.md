@@ -23,8 +23,8 @@
 6. A damaged file is reported, and never read as if it were my data.
 
 ## Other rules
-- Keys and values are text, and may be empty. Keys are ordered by their bytes. On the command line,
-  put `--` before one that begins with a dash.
+- Keys and values are UTF-8 text, and may be empty. Other bytes are refused. Keys are ordered by
+  their bytes. On the command line, put `--` before one that begins with a dash.
 - `scan` and `load` write a tab, a line feed, a carriage return and a backslash as `\t`, `\n`, `\r`
   and `\\`. `get` prints the value as it is. `load` skips empty lines.
 - Deleting a key that isn't there succeeds.

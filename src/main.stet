@@ -53,18 +53,19 @@ Scan is cli.Cli {
 }
 
 type NoSuchKey {}
+type NotText {}
 type BadRow { line_number: Int }
 
 fn run(folder: Path, command: Command) {
   match command {
     :create(options) => store.create(folder, options.page_keys)
-    :put(key, value) => write(folder, :put(key, value))
+    :put(key, value) => write(folder, :put(as_typed(key), as_typed(value)))
     :get(key) => {
       var opened = Store.open(folder, :read_only)
-      value = opened.get(key) else fail NoSuchKey {}
+      value = opened.get(as_typed(key)) else fail NoSuchKey {}
       io.write_stdout("{value}\n")
     }
-    :delete(key) => write(folder, :delete(key))
+    :delete(key) => write(folder, :delete(as_typed(key)))
     :scan(range) => scan(folder, range)
     :load => load(folder)
     :run => {
@@ -79,6 +80,11 @@ fn run(folder: Path, command: Command) {
   }
 }
 
+// The runtime escapes an argument's bytes if they aren't UTF-8, or if they look like an escape.
+fn as_typed(argument: Str) -> Text {
+  system.raw_name_bytes(argument).into_text() else fail NotText {}
+}
+
 fn with_writable<E>(folder: Path, work: fn(edit Store) fails E | io.Error | Damaged) {
   var opened = Store.open(folder, :read_write)
   work(edit opened)
@@ -90,8 +96,9 @@ fn write(folder: Path, request: Request) {
 }
 
 fn scan(folder: Path, range: Scan) {
+  request = Request.scan(as_typed(range.from), range.before.map(key => as_typed(key)))
   var opened = Store.open(folder, :read_only)
-  io.with_stdout(print => opened.perform(:scan(range.from, range.before), event => {
+  io.with_stdout(print => opened.perform(request, event => {
     if event is :scanned(batch) {
       for (key, value) in batch.rows { print(rows.format(key, value)) }
     }
@@ -129,6 +136,7 @@ fn main() -> u8 {
   run(options.folder.path(), options.command) catch e {
     return match e {
       NoSuchKey(_) => complain(1, "no such key")
+      NotText(_) => complain(2, "a key or a value isn't UTF-8")
       BadRow(row) => complain(2, "line {row.line_number}: expected a key, a tab and a value")
       Mistake(mistake) => complain(2, "line {mistake.line_number}: {mistake.problem.message}")
       io.Error(error) => complain(2, error.unquoted())
