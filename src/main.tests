@@ -100,6 +100,13 @@ test "each command takes an argument as it was typed, or refuses it if it isn't 
   })
 }
 
+test "load skips an empty line that ends in CR LF" with scenarios {
+  with_store("", () => {
+    expect output("db load", "a\t1\r\n\r\nb\t2\r\n") == ""
+    expect output("db scan") == "a\t1\nb\t2\n"
+  })
+}
+
 test "a bad row is refused, and none of the rows are loaded" with scenarios {
   with_store("", () => {
     expect run_command("db load", input: "a\t1\nb 2\n")
