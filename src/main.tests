@@ -107,6 +107,21 @@ test "load skips an empty line that ends in CR LF" with scenarios {
   })
 }
 
+type Ending = lf | cr_lf
+
+test "the input's rows are read in order, however its lines end and whichever are empty" (
+  lines: List<((Text, Text)?, Ending)>,
+) {
+  var input = "", found = List<(Text, Text)>()
+  for (row, ending) in lines {
+    if row is some((key, value)) { input.add(rows.format(key, value).trim_suffix("\n")) }
+    input.add(if ending == :lf { "\n" } else { "\r\n" })
+  }
+
+  for_each_row(input, (key, value) => found.push((key, value)))
+  expect found == lines.filter_map(((row, _)) => copy row)
+}
+
 test "a bad row is refused, and none of the rows are loaded" with scenarios {
   with_store("", () => {
     expect run_command("db load", input: "a\t1\nb 2\n")
