@@ -26,7 +26,7 @@
 - Keys and values are UTF-8 text, and may be empty. Other bytes are refused. Keys are ordered by
   their bytes. On the command line, put `--` before one that begins with a dash.
 - `scan` and `load` write a tab, a line feed, a carriage return and a backslash as `\t`, `\n`, `\r`
-  and `\\`. `get` prints the value as it is. `load` skips empty lines.
+  and `\\`. `get` prints the value as it is. `load` takes LF or CR LF, and skips empty lines.
 - Deleting a key that isn't there succeeds.
 - A write is committed at the step that changes its leaf. A worker that's killed before that has
   written nothing, though it may have split a page. A command that fails or is killed may have

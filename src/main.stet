@@ -119,10 +119,10 @@ fn for_each_row<E>(input: [u8], handle: fn(Str, Str) fails E | BadRow) {
   var line_number = 0
   for line in input.split('\n') {
     line_number += 1
-    if line.is_empty() { continue }
+    text = (line.strip_suffix("\r") else line).utf8() else fail BadRow { line_number }
+    if text.is_empty() { continue }
 
-    text = line.utf8() else fail BadRow { line_number }
-    (key, value) = rows.parse(text.trim_suffix("\r")) else fail BadRow { line_number }
+    (key, value) = rows.parse(text) else fail BadRow { line_number }
     handle(key, value)
   }
 }
