@@ -148,6 +148,19 @@ test "a damaged file is reported" with scenarios {
   })
 }
 
+test "a log that has lost its end is reported, and not read as an older store" with scenarios {
+  with_store("a", () => {
+    // A script that stops at a mistake leaves its steps in the log, as a crash does.
+    before = scenarios.read_file_bytes("db/log") else panic("the store has this file")
+    expect run_command("db run", input: "put a new\nput b 2\nstep ann").exit_code == 2
+    after = scenarios.read_file_bytes("db/log") else panic("the store has this file")
+    scenarios.write_file("db/log", after[..before.size])
+    for command in ["get a", "check", "put c 3"] {
+      expect run_command("db {command}").exit_code == 3
+    }
+  })
+}
+
 test "show and check describe the tree" with scenarios {
   with_store("a b c d e f g", () => {
     expect output("db delete c") + output("db delete d") == ""
