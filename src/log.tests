@@ -52,6 +52,51 @@ test "a damaged record is reported even if the last one, which follows it, was c
   for lost in 1..last_frame_size { expect parse(file[..file.size - lost]) fails Damaged { .. } }
 }
 
+// Passes on each copy of the file that has some stretch cut off, wiped or garbled.
+fn each_damaged(file: [u8], check: fn([u8])) {
+  for from in 0..file.size {
+    check(file[..from])
+    for size in [1, header_size, 50, file.size] {
+      for is_wiped in [true, false] {
+        var damaged = copy file
+        for at in from..min(from + size, file.size) {
+          damaged[at] = if is_wiped { 0 } else { ~file[at] }
+        }
+
+        check(damaged)
+      }
+    }
+  }
+}
+
+const words: [Str] = ["one", "two", "three", "four", "five"]
+
+test "whatever is damaged, that's reported or else every record that was added is read" {
+  added = words[..each(0..=words.size)]
+  each_damaged(log_with(added), file => {
+    found = records_in(file) catch Damaged(_) { return }
+    expect found == added.join(" ")
+  })
+}
+
+test "after a power cut at any write, damage can only hide the last record that was added" {
+  restart("log", "checkpoint")
+  var writer = Writer.open("log"), added = 0
+  Disk.garbles_torn_writes = true
+  Disk.power_loss_after = each(0..16)
+  for record in words {
+    writer.add(record) catch _ { break }
+    added += 1
+  }
+
+  Disk.restart(each(0..6))
+  expect records_in(io.read("log")).starts_with(words[..added].join(" "))
+  each_damaged(io.read("log"), file => {
+    found = records_in(file) catch Damaged(_) { return }
+    expect found.starts_with(words[..max(added - 1, 0)].join(" "))
+  })
+}
+
 test "a record that's left over from an older log isn't read" {
   older = log_with(["one"])
   newer = log_with([])
