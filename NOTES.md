@@ -8,10 +8,6 @@
   parent forgets the page, and then its left neighbor takes over its range.
 - **When is a page full?** Taken as a number of keys, which is chosen when the store is created. So
   keys and values have no limit on their size.
-- **Must a log that loses its end after a crash be reported?** Rule 6 says so, but it isn't today.
-  If the log is cut short, or wiped from some record's header to its end, before the next command
-  that writes, all of those steps are dropped, and not just the last. That looks just like one long
-  torn write. Telling them apart would take a second synced write for each step.
 
 ## Rules that must always hold
 1. Every key that I committed can be found between any two steps, with its latest value, and a key
@@ -44,5 +40,8 @@
   page that's removed.
 - Free pages are reused, but the page file only shrinks when its last blocks are unused.
 - A command that writes waits for all others on the same store, and those that read wait for it.
-- After a crash, and until the next command that writes, damage to the log's last record can't be
-  told from a write that was cut short, and that one step is dropped. This is the exception to rule 6.
+- After a power cut, and until the next command that writes, damage to the last step that was
+  reported may look like a write that was cut short, and that one step is dropped. This is the
+  exception to rule 6.
+- A store whose log begins with `blink 1` can be read, and the first command that writes makes it
+  `blink 2`, which older builds refuse as damaged. Until then, a lost end of its log isn't noticed.

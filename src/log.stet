@@ -1,14 +1,21 @@
 // The log file, which has a checkpoint and then the records that were added since.
 //
-// It begins with a signature and a random salt. The checkpoint and each record are in a frame: the
-// size in 8 bytes, a checksum of the contents, a checksum of that header, and then the contents.
-// The header's checksum also covers the salt and the offset, so a frame is only valid where it was
-// put.
+// It begins with a signature, a random salt and two receipts. The checkpoint and each record are in
+// a frame: the size in 8 bytes, a checksum of the contents, a checksum of that header, and then the
+// contents. The header's checksum also covers the salt and the offset, so a frame is only valid
+// where it was put.
+//
+// A receipt says how far the log has been synced, which tells a lost end from a torn write. It's
+// written after one record's sync, and made durable by the next one's. The two take turns, so a
+// power cut can only tear one of them.
 import crc
 import io
 
-const signature = "blink 1\n"
+const signature = "blink 2\n"
+const first_signature = "blink 1\n"  // Such a log has no receipts. It's read, but not added to.
 const salt_size = 8
+const receipt_size = 12
+const receipt_offsets = [signature.size + salt_size, signature.size + salt_size + receipt_size]
 const header_size = 16
 
 pub type Damaged { pub what: Text }
@@ -17,13 +24,16 @@ pub Damaged is Shown {
   fn text(self) -> Text { "the store is damaged: {@what}" }
 }
 
-// `is_bare` says that there's nothing after the checkpoint, not even part of a record.
+// `is_bare` says that it's in today's format and has nothing after the checkpoint, not even part of
+// a record.
 pub data Contents { checkpoint: [u8], records: List<[u8]>, is_bare: Bool }
 
 // Leaves out a last record that's incomplete, since a crash can do that to one that wasn't synced.
 pub fn parse(file: [u8]) -> Contents {
   salt = salt_of(file) else fail Damaged { what: "the log has no signature" }
-  var at = signature.size + salt_size
+  has_receipts = file.starts_with(signature)
+  synced = if has_receipts { synced_size(file, salt) } else { 0 }
+  var at = signature.size + salt_size + if has_receipts { 2 * receipt_size } else { 0 }
   checkpoint = frame_at(file, at, salt) else fail Damaged { what: "the checkpoint can't be read" }
   at += header_size + checkpoint.size
 
@@ -34,14 +44,30 @@ pub fn parse(file: [u8]) -> Contents {
   }
 
   // Each record is synced before the next is written, so a crash can only have torn the last.
-  if has_successor(file, at, salt) {
+  if u64(at) < synced or has_successor(file, at, salt) {
     fail Damaged { what: "the log's record at byte {at} can't be read" }
   }
 
-  Contents { checkpoint, records, is_bare: at == file.size and records.is_empty() }
+  Contents { checkpoint, records, is_bare: has_receipts and at == file.size and records.is_empty() }
 }
 
-fn salt_of(file: [u8]) -> u64? { (try file.strip_prefix(signature)).le64(0) }
+fn salt_of(file: [u8]) -> u64? {
+  (try (file.strip_prefix(signature) else file.strip_prefix(first_signature))).le64(0)
+}
+
+fn synced_size(file: [u8], salt: u64) -> u64 {
+  receipt_offsets.filter_map(at => receipt_at(file, at, salt)).max()
+    else fail Damaged { what: "the log's receipts can't be read" }
+}
+
+fn receipt_at(file: [u8], at: Size, salt: u64) -> u64? {
+  size = try file.le64(at)
+  if file.slice(at, at + receipt_size) == receipt(size, at, salt) { size } else { none }
+}
+
+fn receipt(size: u64, at: Size, salt: u64) -> List<u8> {
+  concat([size.le_bytes(), header_checksum(size.le_bytes(), at, salt).le_bytes()])
+}
 
 // Says whether something was written after the unreadable record that begins here.
 fn has_successor(file: [u8], at: Size, salt: u64) -> Bool {
@@ -84,11 +110,12 @@ fn frame(contents: [u8], at: Size, salt: u64) -> List<u8> {
 // Puts a log that has only this checkpoint in place of the old one, all at once.
 pub fn restart(path: Path, checkpoint: [u8]) {
   salt = u64(Random.below(1 << 62))
-  head = concat([signature, salt.le_bytes()])
+  var head = concat([signature, salt.le_bytes()])
+  for at in receipt_offsets { head.extend(receipt(0, at, salt)) }
   io.save(path, head + frame(checkpoint, head.size, salt))
 }
 
-pub type Writer { file: io.File, salt: u64, size: Size }
+pub type Writer { file: io.File, salt: u64, size: Size, record_count: Size = 0 }
 
 // Opens a log that's bare. Don't add to one that an earlier run added to: if that run's last sync
 // failed, its record can be read back now and yet be missing after a power cut.
@@ -103,9 +130,17 @@ pub fn Writer.open(path: Path) -> Writer {
 pub fn Writer.add(edit self, record: [u8]) {
   claim if succeeds { io.File.sync returned _ }
   claim before io.File.sync(_) { io.File.write_at returned _ }
+  claim before Writer.write_receipt(_) { io.File.sync returned _ }
 
   framed = frame(record, @size, @salt)
   @file.write_at(@size, framed)
   @file.sync()
   @size += framed.size
+  @record_count += 1
+  @write_receipt()
+}
+
+fn Writer.write_receipt(self) {
+  at = receipt_offsets[@record_count % 2]
+  @file.write_at(at, receipt(u64(@size), at, @salt))
 }

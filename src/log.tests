@@ -9,6 +9,20 @@ fn log_with(records: [Str]) -> List<u8> {
   io.read("log")
 }
 
+// The log as a power cut can leave it during the last record's sync. That record has no receipt
+// yet, and the receipt for the one before it is lost.
+fn log_while_syncing(records: [Str]) -> List<u8> {
+  var file = log_with(records)
+  salt = salt_of(file) else panic("it has a signature")
+  var synced = file.size
+  for record in records.last_items(2) { synced -= header_size + record.size }
+  for at in receipt_offsets {
+    for index, byte in receipt(u64(synced), at, salt) { file[at + index] = byte }
+  }
+
+  file
+}
+
 fn records_in(file: [u8]) -> Text {
   parse(file).records.map(record => record.utf8_lossy()).join(" ")
 }
@@ -28,8 +42,8 @@ test "a log is bare only if nothing follows its checkpoint" {
   expect not parse(log_with([]) + [0]).is_bare and not parse(log_with(["one"])).is_bare
 }
 
-test "a last record that's cut short, or ends in zeros, is left out" {
-  file = log_with(["one", "two", "three"])
+test "a last record that's cut short, or ends in zeros, is left out if it wasn't synced" {
+  file = log_while_syncing(["one", "two", "three"])
   for lost in 1..=last_frame_size {
     kept = copy file[..file.size - lost]
     expect records_in(kept) == "one two"
@@ -37,17 +51,21 @@ test "a last record that's cut short, or ends in zeros, is left out" {
   }
 }
 
-test "a changed byte anywhere before the last record is reported" {
-  file = log_with(["one", "two", "three"])
+test "a changed byte anywhere before the last record is reported, unless it's in a receipt" {
+  file = log_while_syncing(["one", "two", "three"])
   for at in 0..file.size - last_frame_size {
     var changed = copy file
     changed[at] ^= 0x10
-    expect parse(changed) fails Damaged { .. }
+    if receipt_offsets.any(start => start <= at < start + receipt_size) {
+      expect records_in(changed) == "one two three"
+    } else {
+      expect parse(changed) fails Damaged { .. }
+    }
   }
 }
 
 test "a damaged record is reported even if the last one, which follows it, was cut short" {
-  var file = log_with(["one", "two", "three"])
+  var file = log_while_syncing(["one", "two", "three"])
   file[file.size - last_frame_size - 1] ^= 0x10
   for lost in 1..last_frame_size { expect parse(file[..file.size - lost]) fails Damaged { .. } }
 }

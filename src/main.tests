@@ -140,9 +140,9 @@ test "a store has to be created first, and only once" with scenarios {
 
 test "a damaged file is reported" with scenarios {
   with_store("a", () => {
-    (name, what) = each(("pages", "page 0"), ("log", "the checkpoint"))
+    (name, at, what) = each(("pages", 20, "page 0"), ("log", 44, "the checkpoint"))
     var contents = scenarios.read_file_bytes("db/{name}") else panic("the store has this file")
-    contents[20] ^= 1
+    contents[at] ^= 1
     scenarios.write_file("db/{name}", contents)
     expect run_command("db get a") == refusal(3, "the store is damaged: {what} can't be read")
   })
@@ -158,6 +158,23 @@ test "a log that has lost its end is reported, and not read as an older store" w
     for command in ["get a", "check", "put c 3"] {
       expect run_command("db {command}").exit_code == 3
     }
+  })
+}
+
+// An earlier build made these, by `put saved 1` and then a script that stopped after
+// `put logged 2`.
+const old_pages: [u8] = embed "../test/first-format/pages"
+const old_bare_log: [u8] = embed "../test/first-format/bare-log"
+const old_log: [u8] = embed "../test/first-format/log"
+
+test "a store whose log has no receipts can be read and written" with scenarios {
+  (log_file, rows_before) = each((old_bare_log, "saved\t1\n"), (old_log, "logged\t2\nsaved\t1\n"))
+  with_store("", () => {
+    scenarios.write_file("db/pages", old_pages)
+    scenarios.write_file("db/log", log_file)
+    expect output("db scan") == rows_before
+    expect run_command("db run", input: "put z 3\nstep ann").exit_code == 2  // It stays in the log.
+    expect output("db scan") == rows_before + "z\t3\n"
   })
 }
 

@@ -316,7 +316,7 @@ const busy_plan: List<Request> = requests(
   "a b c d e a f ?e g h c.. i e j -a -b ?b -c -d b.. -e -f -g -h ?h -i -a -b -c -d -e j k l m ?j n e o"
 )
 
-const most_busy_changes = 240
+const most_busy_changes = 260
 
 fn Shift.work(edit self) { @interleave(busy_plan, seed: 1, budget: 120) }
 
