@@ -126,6 +126,32 @@ test "nor does a failed write or sync, with another run and a power cut after it
   expect_recovered(done)
 }
 
+fn value_of(key: Str) -> Text? {
+  var store = Store.open("db", :read_only)
+  store.get(key)
+}
+
+fn expect_to_outlast_power_cut(key: Str) {
+  seen = value_of(key)
+  Disk.restart(0)
+  expect value_of(key) == seen
+}
+
+test "a value that get has given doesn't go back, if its writer was killed before the sync" {
+  var store = store_with("a")
+  Disk.snapshot_at = 1
+  store.put("a", "new")
+  with Fs, Disk, FileInfo, FileControl = Disk.at_snapshot() { expect_to_outlast_power_cut("a") }
+}
+
+test "nor if its writer's sync failed" {
+  var store = store_with("a")
+  Disk.failing_syncs = 1
+  expect store.put("a", "new") fails io.Error { .. }
+  _ = take store
+  expect_to_outlast_power_cut("a")
+}
+
 const loaded: List<Request> = requests("h c k h a f l c b j d h g e k i")
 const most_load_changes = 80
 
