@@ -94,7 +94,7 @@ fn expect_recovered(done: Int) {
 
 const most_changes = 220
 
-test "the next two tests reach every write that the plan makes" {
+test "the next tests reach every write that the plan makes" {
   create("db", 4)
   before = Fs.changes_tried
   var done = 0
@@ -126,22 +126,18 @@ test "nor does a failed write or sync, with another run and a power cut after it
   expect_recovered(done)
 }
 
-fn value_of(key: Str) -> Text? {
-  var store = Store.open("db", :read_only)
-  store.get(key)
-}
-
-fn expect_to_outlast_power_cut(key: Str) {
-  seen = value_of(key)
-  Disk.restart(0)
-  expect value_of(key) == seen
+// Whatever a reader finds now, it has to find again after a power cut.
+fn expect_reads_to_last(writes: [Request], seed: Int = 0) {
+  seen = recovered_rows(writes)
+  Disk.restart(seed)
+  expect recovered_rows(writes) == seen
 }
 
 test "a value that get has given doesn't go back, if its writer was killed before the sync" {
   var store = store_with("a")
   Disk.snapshot_at = 1
   store.put("a", "new")
-  with Fs, Disk, FileInfo, FileControl = Disk.at_snapshot() { expect_to_outlast_power_cut("a") }
+  with Fs, Disk, FileInfo, FileControl = Disk.at_snapshot() { expect_reads_to_last(requests("a")) }
 }
 
 test "nor if its writer's sync failed" {
@@ -149,7 +145,7 @@ test "nor if its writer's sync failed" {
   Disk.failing_syncs = 1
   expect store.put("a", "new") fails io.Error { .. }
   _ = take store
-  expect_to_outlast_power_cut("a")
+  expect_reads_to_last(requests("a"))
 }
 
 const loaded: List<Request> = requests("h c k h a f l c b j d h g e k i")
@@ -179,6 +175,33 @@ test "a load that's cut off leaves its first rows, and one that isn't leaves the
   } else {
     expect rows == rows_after(loaded, loaded.size)
   }
+}
+
+// A load's rows only reach the disk by checkpoints, and the plan's reach it by the log as well.
+fn write_all(writes: [Request]) {
+  var done = 0
+  if writes == loaded { load_all() } else { carry_on(edit done) }
+}
+
+test "what's read after a kill at any write outlasts a power cut" {
+  create("db", 4)
+  writes = each(plan, loaded)
+  at = each(0..most_changes)
+  Disk.snapshot_at = at
+  write_all(writes)
+  with Fs, Disk, FileInfo, FileControl = Disk.at_snapshot() {
+    expect_reads_to_last(writes, each(0, at + 1))
+  }
+}
+
+test "so does what's read after any write or sync has failed" {
+  create("db", 4)
+  writes = each(plan, loaded)
+  at = each(0..most_changes)
+  Fs.failing_changes = [at]
+  write_all(writes) catch io.Error(_) {}
+  Fs.failing_changes = []
+  expect_reads_to_last(writes, each(0, at + 1))
 }
 
 test "a create that's cut off has either worked, or can be run again" {
