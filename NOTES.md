@@ -15,7 +15,7 @@
 2. An unfinished split is posted to its parent exactly once, however many writers come across it.
 3. An emptied page isn't reused while a paused search could still land on it.
 4. A killed worker holds nobody up. The next writer to pass completes what it left unfinished.
-5. A crash or a power cut loses no step that was reported, and leaves no step half done.
+5. A crash or a power cut loses no step that was reported or read, and leaves no step half done.
 6. A damaged file is reported, and never read as if it were my data.
 
 ## Other rules
@@ -40,6 +40,9 @@
   page that's removed.
 - Free pages are reused, but the page file only shrinks when its last blocks are unused.
 - A command that writes waits for all others on the same store, and those that read wait for it.
+- A command that only reads syncs the log first. A step whose sync fails is taken back. If that
+  fails too, or the writer is killed just then, the step can be read and then lost in a power cut.
+  This is the exception to rule 5.
 - After a power cut, and until the next command that writes, damage to the last step that was
   reported may look like a write that was cut short, and that one step is dropped. This is the
   exception to rule 6.

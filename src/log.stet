@@ -115,15 +115,15 @@ pub fn restart(path: Path, checkpoint: [u8]) {
   io.save(path, head + frame(checkpoint, head.size, salt))
 }
 
-pub type Writer { file: io.File, salt: u64, size: Size, record_count: Size = 0 }
+pub type Writer { path: Path, file: io.File, salt: u64, size: Size, record_count: Size = 0 }
 
-// Opens a log that's bare. Don't add to one that an earlier run added to: if that run's last sync
-// failed, its record can be read back now and yet be missing after a power cut.
+// Opens a log that's bare and synced. Don't add to one that has an earlier run's records: if that
+// run's last sync failed, its record may read back now and yet be missing after a power cut.
 pub fn Writer.open(path: Path) -> Writer {
   file = io.open_to_write(path, create: false)
   head = file.read_exact(0, signature.size + salt_size)
   salt = salt_of(head else []) else fail Damaged { what: "the log has no signature" }
-  Writer { size: file.size(), file, salt }
+  Writer { size: file.size(), path, file, salt }
 }
 
 // Returns once the record is durable. After a failure, don't use this writer again.
@@ -134,7 +134,13 @@ pub fn Writer.add(edit self, record: [u8]) {
 
   framed = frame(record, @size, @salt)
   @file.write_at(@size, framed)
-  @file.sync()
+  @file.sync() catch e {
+    // The record would still read back, though no later sync can save it. A handle whose sync has
+    // failed refuses any change, so this takes a new one. If that fails too, e is what to report.
+    io.open_to_write(@path, create: false).resize(@size) catch _ {}
+    fail e
+  }
+
   @size += framed.size
   @record_count += 1
   @write_receipt()

@@ -51,6 +51,7 @@ pub fn create(folder: Path, capacity: Capacity) {
 // Waits until no other process is writing, and to write, until none is reading either.
 pub fn Store.open(take folder: Path, access: Access, budget: Size = default_budget) -> Store {
   lock = io.lock("{folder}/", shared: access == :read_only)
+  sync_last_run(folder)
   file = io.read("{folder}/log")
   contents = log.parse(file)
   Checkpoint { meta, locations } = bytes.try_decode<Checkpoint>(contents.checkpoint)
@@ -67,15 +68,22 @@ pub fn Store.open(take folder: Path, access: Access, budget: Size = default_budg
   store
 }
 
+// The last run may have died before it synced a record, or the log's new name. A power cut could
+// then undo what this run has read, or bring back a log whose blocks this run has reused.
+fn sync_last_run(folder: Path) {
+  paths: [Path; 2] = ["{folder}/log", folder]
+  for path in paths {
+    // A disk that can't sync, such as a read-only one, can still be read.
+    io.sync(path) catch io.Error { reason: :read_only | :invalid | :unsupported, .. } {}
+  }
+}
+
 fn Store.replay(edit self, record: [u8]) {
   steps = bytes.try_decode<List<Step>>(record) else fail Damaged { what: "a step makes no sense" }
   for step in steps { @with_pages((edit tree, edit _) => tree.apply(step)) }
 }
 
 fn Store.begin_writing(edit self, is_log_bare: Bool) {
-  // The last run may have died just after it renamed the log. If the old log came back after a
-  // power cut, it would need blocks that this run takes for free.
-  io.sync(@folder)
   if is_log_bare { @writer = log.Writer.open("{@folder}/log") } else { @save_checkpoint() }
 }
 

@@ -1,7 +1,7 @@
 import random
 import sim
 import sorted { SortedMap }
-import system { FakeDisk }
+import system { FakeDisk, FsError }
 import ./audit { Unfinished }
 import ./helpers { Bench, bench_with, changes, requests }
 import ./referee { Referee }
@@ -122,6 +122,7 @@ test "nor does a failed write or sync, with another run and a power cut after it
   carry_on(edit done) catch io.Error(_) {}
   Disk.power_loss_after = each(3, 8, 15, 1000)
   carry_on(edit done) catch io.Error(_) {}
+  Fs.failing_changes = []
   Disk.restart(each(0..2))
   expect_recovered(done)
 }
@@ -146,6 +147,19 @@ test "nor if its writer's sync failed" {
   expect store.put("a", "new") fails io.Error { .. }
   _ = take store
   expect_reads_to_last(requests("a"))
+}
+
+test "a store on a disk that can't sync can be read" {
+  store_with("a").close()
+  reason = each(FsError.read_only, FsError.invalid, FsError.unsupported)
+  for _ in 0..2 { Disk.sync_yielding.answer_next(:failed(reason)) }
+  expect recovered_rows(requests("a")).get("a") == "a"
+}
+
+test "a reader fails if the disk does, since what it would read might not last" {
+  store_with("a").close()
+  Disk.sync_yielding.answer_next(:failed(:other))
+  expect Store.open("db", :read_only) fails io.Error { reason: :other, .. }
 }
 
 const loaded: List<Request> = requests("h c k h a f l c b j d h g e k i")
