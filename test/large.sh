@@ -21,3 +21,9 @@ test "$(echo 'get key0500000' | "$PROGRAM" db run)" = "finds no key0500000"
 "$PROGRAM" db stress --requests 1000 --keys 500 | grep -q '^ok: '
 "$PROGRAM" db finish > /dev/null
 test "$("$PROGRAM" db pending)" = "nothing is unfinished"
+
+# A page that's larger than the whole cache isn't saved and read again for each row that it's given.
+"$PROGRAM" wide create --page-keys 2000
+{ printf 'a\t'; head -c 70000000 /dev/zero | tr '\0' x; echo; seq 1000 1999 | sed 's/.*/b&\t&/'; } > rows
+timeout 60 "$PROGRAM" wide load < rows
+"$PROGRAM" wide scan | cmp - rows
