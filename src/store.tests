@@ -218,6 +218,25 @@ test "so does what's read after any write or sync has failed" {
   expect_reads_to_last(writes, each(0, at + 1))
 }
 
+type RowSize = Int where 0 <= it <= 20_000
+
+test "rows in order cause checkpoints in proportion to their bytes, however large a page gets" (
+  sizes: [RowSize; 4],
+  page_keys: u8,
+) {
+  budget = 4000
+  create("db", 4 + Int(page_keys))
+  var store = Store.open("db", :read_write, budget), bytes_loaded = 0, logs = Set<List<u8>>()
+  for number in 0..100 {
+    value = "x".repeat(if number % 25 == 0 { sizes[number / 25] } else { 0 })
+    store.put_unsynced(number.zero_pad(2), value)
+    bytes_loaded += value.size + 20
+    logs.add(io.read("db/log"))  // Each checkpoint makes a new one.
+  }
+
+  expect logs.size <= 2 + 2 * bytes_loaded / budget
+}
+
 test "a create that's cut off has either worked, or can be run again" {
   Disk.power_loss_after = each(0..15)
   create("db", 4) catch _ {}
