@@ -13,7 +13,8 @@ import ./page_file { Location, Space }
 import ./tree { Capacity, Meta, NotInMemory, Step, Tree }
 import ./worker { Event, Request }
 
-// When this many bytes have been read or changed, the pages in memory are saved and dropped.
+// When this many bytes have been read or changed, the pages in memory are saved and dropped. The
+// largest page that was read doesn't count, or one that's over the budget would go at every step.
 const default_budget = 64 << 20
 
 // `locations` is indexed by page, and is empty until the first page is saved.
@@ -34,6 +35,7 @@ pub type Store {
   unsynced: List<Step> = [],
   budget: Size,
   spent: Size = 0,
+  largest_read: Size = 0,
 }
 
 pub fn create(folder: Path, capacity: Capacity) {
@@ -95,7 +97,9 @@ fn Store.with_pages<T: Owned>(
   loop {
     return action(edit @tree, edit @crew) catch missing {
       @tree.load(missing.page, @read_saved(missing.page))
-      @spent += @locations[missing.page].size
+      size = @locations[missing.page].size
+      @spent += size
+      @largest_read = max(@largest_read, size)
       continue
     }
   }
@@ -147,10 +151,11 @@ pub fn Store.put_unsynced(edit self, take key: Text, take value: Text) {
 fn Store.step_unsynced(edit self, id: WorkerId) -> Event {
   claim if succeeds and result is :changed(step) { @unsynced.last() == step }
 
-  if @spent > @budget {
+  if @spent - @largest_read > @budget {
     if @writer is not none { @checkpoint() }
     @tree.unload_saved()
     @spent = 0
+    @largest_read = 0
   }
 
   event = @with_pages((edit tree, edit workers) => workers.step(id, edit tree))
