@@ -51,6 +51,15 @@ pub spec fn goes_on(request: Request, event: Event, next: Worker) -> Bool {
   }
 }
 
+// After this, the request has been committed or answered in full.
+pub spec fn may_end(event: Event) -> Bool {
+  match event {
+    :changed(:put(_, _, _) | :delete(_, _)) | :found(_, _) | :tidied => true
+    :scanned(batch) => batch.next is none
+    else => false
+  }
+}
+
 // A writer doesn't use or pass a marked page. It completes that work, or makes room in the parent
 // to do so, or starts again from the root.
 pub spec fn helps_first(tree: Whole, place: Place, event: Event) -> Bool {

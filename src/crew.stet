@@ -13,6 +13,7 @@ import ./worker { Event, Request, Worker }
 pub type WorkerId = Size
 
 pub type Crew { pub readonly workers: Map<WorkerId, Worker> = Map(), next_id: WorkerId = 0 }
+  claim every id: WorkerId { id < @next_id or not @workers.has(id) }
 
 // The tree is sound, and no worker is lost in it. Every step relies on this, and keeps it true.
 pub spec fn Crew.is_safe(self, tree: Whole) -> Bool {
@@ -38,6 +39,11 @@ pub proof fn only_pages_matter(workers: Crew, was: Whole, now: Whole) {
 
 // Adds a worker, which does nothing until it's given a step.
 pub fn Crew.start(edit self, take request: Request) -> WorkerId {
+  claim not (old @workers).has(result) and @workers.get(result) == Worker.new(request)
+  claim every other: WorkerId {
+    other == result or @workers.get(other) == (old @workers).get(other)
+  }
+
   claim every tree: Whole {
     if (old self).is_safe(tree) { @is_safe(tree) }
   }
@@ -83,6 +89,17 @@ pub fn Crew.step(edit self, id: WorkerId, edit tree: Tree) -> Event {
     }
   }
 
+  // Callers take a worker that has gone for one that has done what it was asked to.
+  claim every saved: List<Page> {
+    if succeeds and (old self).is_safe((old tree).whole(saved)) {
+      if @workers.get(id) is some(next) {
+        not next.is_done and conduct.goes_on((old @workers)[id].request, result, next)
+      } else {
+        conduct.may_end(result)
+      }
+    }
+  }
+
   claim if fails { identical(tree, old tree) and @workers == old @workers }
   claim every other: WorkerId {
     other == id or @workers.get(other) == (old @workers).get(other)
@@ -105,6 +122,11 @@ pub fn Crew.step(edit self, id: WorkerId, edit tree: Tree) -> Event {
 
 // Ends a worker wherever it is. Nothing is undone, and nothing is completed for it.
 pub fn Crew.kill(edit self, id: WorkerId) {
+  claim not @workers.has(id)
+  claim every other: WorkerId {
+    other == id or @workers.get(other) == (old @workers).get(other)
+  }
+
   claim every tree: Whole {
     if (old self).is_safe(tree) { @is_safe(tree) }
   }
