@@ -73,7 +73,12 @@ pub spec fn helps_first(tree: Whole, place: Place, event: Event) -> Bool {
     }
     :absorbing => event is :changed(:unlink(left, _)) and left == place.page
     :leaving => event is :restarted(_)
-    :settled | :removed(_) => true
+    :removed(_) => event is :forwarded(_, _)
+    :settled => if event is :changed(:put(leaf, _, _) | :delete(leaf, _)) {
+      leaf == place.page
+    } else {
+      true
+    }
   }
 }
 

@@ -109,6 +109,7 @@ pub spec fn allows(tree: Whole, step: Step) -> Bool {
     :split(left, right) =>
       tree.has(left) and tree.page(left).state == :settled and not tree.has(right)
     :post(parent, left, right) => is_child(tree, parent, left)
+      and tree.page(parent).state == :settled
       and tree.page(left).state == :splitting
       and tree.page(left).right?.page == right
     :grow(root, left, right) => left == tree.meta.root
@@ -116,6 +117,7 @@ pub spec fn allows(tree: Whole, step: Step) -> Bool {
       and tree.page(left).right?.page == right
       and not tree.has(root)
     :detach(parent, left, right) => are_siblings(tree, parent, left, right)
+      and tree.page(parent).state == :settled
       and tree.page(left).state == :settled
       and tree.page(right).state == :settled
     :unlink(left, right) => tree.has(left)
@@ -124,6 +126,7 @@ pub spec fn allows(tree: Whole, step: Step) -> Bool {
     :shrink(root, child) => root == tree.meta.root
       and tree.page(root).state == :settled
       and is_child(tree, root, child)
+      and tree.page(child).state == :settled
       and every key: Text { key == "" or tree.page(root).content(key) is none }
   }
 }

@@ -304,6 +304,7 @@ fn View.join_children(self, place: Place, parent: PageId, at: Int) -> Event? {
     if succeeds
         and @is_sound_at(saved, place)
         and @tree.whole(saved).has(parent)
+        and @tree.whole(saved).page(parent).state == :settled
         and is_either
         and result is some(event) {
       is_upkeep(@tree.whole(saved), place.page, event)
