@@ -129,7 +129,14 @@ pub fn Writer.open(path: Path) -> Writer {
 // Returns once the record is durable. After a failure, don't use this writer again.
 pub fn Writer.add(edit self, record: [u8]) {
   claim if succeeds { io.File.sync returned _ }
-  claim before io.File.sync(_) { io.File.write_at returned _ }
+  claim before io.File.sync(_) {
+    io.File.write_at(_, old @size, frame(record, old @size, old @salt)) returned _
+  }
+
+  claim if succeeds {
+    @size == old @size + frame(record, old @size, old @salt).size
+  }
+
   claim before Writer.write_receipt(_) { io.File.sync returned _ }
 
   framed = frame(record, @size, @salt)

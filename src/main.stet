@@ -18,6 +18,9 @@ import ./worker { Request }
 claim never uses tree.Tree.apply except [worker.Worker.step, store.Store.replay]
 claim never uses worker.Worker.step except [crew.Crew.step]
 
+// Every other command syncs each step.
+claim never uses store.Store.put_unsynced except [load]
+
 // Keeps keys and values in a B-link tree, in the folder DIR.
 data Options { folder: cli.File, command: Command }
 

@@ -33,9 +33,7 @@ fn offset(block: Int) -> Int { block * block_size }
 pub type Space { is_used: List<Bool>, next: Size = 0 }
 
 pub fn Space.around(locations: [Location]) -> Space {
-  claim every location in locations {
-    every block in location.blocks { result.is_taken(block) }
-  }
+  claim result.spares(locations)
 
   var space = Space { is_used: [] }
   for location in locations {
@@ -47,6 +45,13 @@ pub fn Space.around(locations: [Location]) -> Space {
 
 spec fn Space.is_taken(self, block: Int) -> Bool {
   block < @next or (block < @is_used.size and @is_used[block])
+}
+
+// It won't hand out any of their blocks.
+pub spec fn Space.spares(self, locations: [Location]) -> Bool {
+  every location in locations {
+    every block in location.blocks { @is_taken(block) }
+  }
 }
 
 fn Space.reserve(edit self, block: u32) {
@@ -71,7 +76,13 @@ fn Space.allocate(edit self) -> u32 {
 
 // Cuts off what's after the last block in use. Besides saving room, this gets rid of any blocks
 // whose first sync failed, which a disk may go on losing however often they're written.
-pub fn trim(file: io.File, space: Space) { file.resize(offset(space.is_used.size)) }
+pub fn trim(file: io.File, space: Space) {
+  claim before io.File.resize(_, size) {
+    every block: u32 { block < size / block_size or not space.is_taken(block) }
+  }
+
+  file.resize(offset(max(space.is_used.size, space.next)))
+}
 
 // The page isn't durable until the file is synced.
 pub fn write_page(file: io.File, edit space: Space, contents: Page) -> Location {

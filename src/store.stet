@@ -197,6 +197,10 @@ fn Store.save_checkpoint(edit self) {
   claim before page_file.write_page(_, _, _) { io.File.sync never called }
   claim before Tree.mark_saved(_) { log.restart returned _ }
 
+  // Until the log is replaced, recovery needs every block of the last checkpoint.
+  claim before page_file.trim(_, free) { free.spares(old @locations) }
+  claim before page_file.write_page(_, free, _) { free.spares(old @locations) }
+
   var space = Space.around(@locations)
   page_file.trim(@pages, space)
   for id in @tree.unsaved.keys().sorted() {
