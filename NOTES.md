@@ -7,7 +7,14 @@
 - **Is "removing an empty page" one step or several?** Taken as two, which mirror a split's: the
   parent forgets the page, and then its left neighbor takes over its range.
 - **When is a page full?** Taken as a number of keys, which is chosen when the store is created. So
-  keys and values have no limit on their size.
+  keys and values have no limit on their size. But a page is read and saved whole, so large values
+  need a small `--page-keys`.
+- **Should `load` sort its rows?** It doesn't, so that one that's cut off leaves its first rows. Once
+  the store outgrows its 64 MB cache, each row in random order costs about a page's read and write:
+  a million short rows take 6 s, and four million take two minutes.
+- **Should `run` and `stress` print each line at once?** Into a pipe or a file they don't. So after
+  `kill -9` the store may be ahead of what was printed, though never behind it. Flushing each line
+  would narrow that to one step, for one more write per step.
 
 ## Rules that must always hold
 1. Every key that I committed can be found between any two steps, with its latest value, and a key

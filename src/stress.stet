@@ -17,7 +17,7 @@ pub data Options {
   seed: Int = 1,          // the same seed repeats a run on the same store
   requests: Size = 2000,  // how many workers to start in all
   workers: Positive = 8,  // how many are under way at once
-  keys: Positive = 200,   // use the keys k000, k001 and so on, up to this many
+  keys: Positive = 200,   // how many keys to use, such as k000 to k199, or k0 to k9
   kill: Percent = 5,      // the chance that a worker is killed in place of taking a step
   trace: Bool,            // print every step
   audit: Bool,            // after every change, check the whole tree and search for every key
