@@ -9,12 +9,9 @@
 - **When is a page full?** Taken as a number of keys, which is chosen when the store is created. So
   keys and values have no limit on their size. But a page is read and saved whole, so large values
   need a small `--page-keys`.
-- **Should `load` sort its rows?** It doesn't, so that one that's cut off leaves its first rows. Once
-  the store outgrows its 64 MB cache, each row in random order costs about a page's read and write:
-  a million short rows take 6 s, and four million take two minutes.
-- **Should `run` and `stress` print each line at once?** Into a pipe or a file they don't. So after
-  `kill -9` the store may be ahead of what was printed, though never behind it. Flushing each line
-  would narrow that to one step, for one more write per step.
+- **Which later writer completes a killed batch?** Taken as any that comes to a leaf that the batch's
+  writes are waiting for, and for that leaf alone. So a put isn't held up by the rest of a large
+  batch. A later batch completes what's waiting between its own first and last keys.
 
 ## Rules that must always hold
 1. Every key that I committed can be found between any two steps, with its latest value, and a key
@@ -24,18 +21,32 @@
 4. A killed worker holds nobody up. The next writer to pass completes what it left unfinished.
 5. A crash or a power cut loses no step that was reported or read, and leaves no step half done.
 6. A damaged file is reported, and never read as if it were my data.
+7. A batch is all or nothing, under any interleaving, kill, crash or power cut. Completing it never
+   undoes a write that was committed later.
+8. A batch commits only if all its conditions are true at that step, and is refused only if one is
+   false. Of two that expect the same value and each change it, only one commits.
 
 ## Other rules
 - Keys and values are UTF-8 text, and may be empty. Other bytes are refused. Keys are ordered by
   their bytes. On the command line, put `--` before one that begins with a dash.
-- `scan` and `load` write a tab, a line feed, a carriage return and a backslash as `\t`, `\n`, `\r`
-  and `\\`. `get` prints the value as it is. `load` takes LF or CR LF, and skips empty lines.
+- `scan`, `load` and `batch` write a tab, a line feed, a carriage return and a backslash as `\t`,
+  `\n`, `\r` and `\\`. `get` prints the value as it is. `load` and `batch` take LF or CR LF, and skip
+  empty lines.
 - Deleting a key that isn't there succeeds.
-- A write is committed at the step that changes its leaf. A worker that's killed before that has
-  written nothing, though it may have split a page. A command that fails or is killed may have
-  committed its write.
-- `load` is the one command that doesn't sync each step. If it's cut off, some of its first rows are
-  there. It holds its input in memory, and a bad row stops it before anything is written.
+- A put or a delete is committed at the step that changes its leaf, and a batch at one step before
+  any of its leaves change. A worker that's killed before that has written nothing, though it may
+  have done others' unfinished work or split a page. A command that fails or is killed may have
+  committed its write or its batch.
+- `load` doesn't sort its rows or sync each step. If it's cut off, some of its first rows are there.
+  It holds its input in memory, and a bad row stops it before anything is written.
+- A batch that's run to its end, by `batch` or without `start`, syncs its commit at once, and its
+  later steps together before it ends.
+- A batch is held in memory, and while it's judged, so is every page that its conditions lead to.
+- A refused `batch` prints a line for each failed condition, even a repeated one, and nothing on
+  standard error.
+- `check` counts a batch's keys from its commit on. `show` lists them once they're in their pages.
+- Into a pipe or a file, `run` and `stress` don't print each line at once. So after `kill -9` the
+  store may be ahead of what was printed, though never behind it.
 - A script with a line that can't be read doesn't begin. One that names the wrong worker stops there,
   and keeps what it did. Workers that are still paused at its end are killed.
 - Searches and recovery never complete unfinished work. Only writers and `finish` do.
@@ -52,6 +63,6 @@
   This is the exception to rule 5.
 - After a power cut, and until the next command that writes, damage to the last step that was
   reported may look like a write that was cut short, and that one step is dropped. This is the
-  exception to rule 6.
+  exception to rule 6. Neither exception leaves part of a batch.
 - A store whose log begins with `blink 1` can be read, and the first command that writes makes it
   `blink 2`, which older builds refuse as damaged. Until then, a lost end of its log isn't noticed.
