@@ -2,7 +2,7 @@
 import ./page { Page, PageId }
 import ./sound { allows, is_held, is_leaf_for }
 import ./whole { Whole }
-import ./worker { Batch, Event, Place, Request, Worker }
+import ./worker { Chunk, Event, Place, Request, Worker }
 
 // The pages that it remembers are held for it, and it isn't to the right of its key.
 pub spec fn is_on_course(tree: Whole, place: Place, key: Str) -> Bool {
@@ -28,9 +28,9 @@ pub spec fn is_proper(tree: Whole, request: Request, id: PageId, event: Event) -
       } else {
         here.content(key) is none
       })
-    :scanned(batch) => is_leaf_for(tree, id, key)
+    :scanned(chunk) => is_leaf_for(tree, id, key)
       and request is :scan(from, before)
-      and is_batch_of(here, from, before, batch)
+      and is_chunk_of(here, from, before, chunk)
     :changed(:put(leaf, written, value)) =>
       request == :put(written, value) and is_leaf_for(tree, leaf, key)
     :changed(:delete(leaf, deleted)) => request == :delete(deleted) and is_leaf_for(tree, leaf, key)
@@ -40,10 +40,10 @@ pub spec fn is_proper(tree: Whole, request: Request, id: PageId, event: Event) -
 }
 
 // A worker keeps its request until that's answered or committed, and then never repeats it. A scan
-// goes on from just where its batch ended.
+// goes on from just where its chunk ended.
 pub spec fn goes_on(request: Request, event: Event, next: Worker) -> Bool {
   match event {
-    :scanned(Batch { before: some(limit), next: some(_), .. }) => not next.is_done
+    :scanned(Chunk { before: some(limit), next: some(_), .. }) => not next.is_done
       and if request is :scan(_, before) { next.request == :scan(limit, before) } else { true }
     :changed(:delete(_, key)) => next.is_done or next.request == :tidy(key)
     :changed(:put(_, _, _)) | :found(_, _) | :scanned(_) | :tidied => next.is_done
@@ -55,7 +55,7 @@ pub spec fn goes_on(request: Request, event: Event, next: Worker) -> Bool {
 pub spec fn may_end(event: Event) -> Bool {
   match event {
     :changed(:put(_, _, _) | :delete(_, _)) | :found(_, _) | :tidied => true
-    :scanned(batch) => batch.next is none
+    :scanned(chunk) => chunk.next is none
     else => false
   }
 }
@@ -106,19 +106,19 @@ pub spec fn is_repair(tree: Whole, event: Event) -> Bool {
   }
 }
 
-// The batch has all that the leaf has in the scan's range, in order. It only ends the scan if the
+// The chunk has all that the leaf has in the scan's range, in order. It only ends the scan if the
 // leaf reaches to the end of that range.
-pub spec fn is_batch_of(leaf: Page, from: Str, before: Text?, batch: Batch) -> Bool {
+pub spec fn is_chunk_of(leaf: Page, from: Str, before: Text?, chunk: Chunk) -> Bool {
   ends_well = if leaf.right is some(link) and is_within(link.limit, "", before) {
-    batch.before == link.limit and batch.next == link.page
+    chunk.before == link.limit and chunk.next == link.page
   } else {
-    batch.before == before and batch.next is none
+    chunk.before == before and chunk.next is none
   }
 
-  batch.from == from and ends_well and is_in_order(batch) and every key: Text {
+  chunk.from == from and ends_well and is_in_order(chunk) and every key: Text {
     every value: Text {
-      batch.rows.has((key, value))
-        == (is_within(key, from, batch.before) and leaf.content(key) == :value(value))
+      chunk.rows.has((key, value))
+        == (is_within(key, from, chunk.before) and leaf.content(key) == :value(value))
     }
   }
 }
@@ -127,6 +127,6 @@ pub spec fn is_within(key: Str, from: Str, before: Text?) -> Bool {
   from <= key and not (before is some(limit) and limit <= key)
 }
 
-pub spec fn is_in_order(batch: Batch) -> Bool {
-  every at in 1..batch.rows.size { batch.rows[at - 1].0 < batch.rows[at].0 }
+pub spec fn is_in_order(chunk: Chunk) -> Bool {
+  every at in 1..chunk.rows.size { chunk.rows[at - 1].0 < chunk.rows[at].0 }
 }

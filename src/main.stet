@@ -102,8 +102,8 @@ fn scan(folder: Path, range: Scan) {
   request = Request.scan(as_typed(range.from), range.before.map(key => as_typed(key)))
   var opened = Store.open(folder, :read_only)
   io.with_stdout(print => opened.perform(request, event => {
-    if event is :scanned(batch) {
-      for (key, value) in batch.rows { print(rows.format(key, value)) }
+    if event is :scanned(chunk) {
+      for (key, value) in chunk.rows { print(rows.format(key, value)) }
     }
   }))
 }

@@ -47,12 +47,12 @@ pub spec fn is_faithful(tree: Whole, request: Request, event: Event) -> Bool {
   match event {
     :found(key, answer) => key == request.key()
       and every value: Text { holds(tree, key, value) == (answer == value) }
-    :scanned(batch) => batch.from == request.key()
-      and conduct.is_in_order(batch)
+    :scanned(chunk) => chunk.from == request.key()
+      and conduct.is_in_order(chunk)
       and every key: Text {
         every value: Text {
-          batch.rows.has((key, value))
-            == (is_within(key, batch.from, batch.before) and holds(tree, key, value))
+          chunk.rows.has((key, value))
+            == (is_within(key, chunk.from, chunk.before) and holds(tree, key, value))
         }
       }
     :changed(:put(_, key, value)) => request == :put(key, value)

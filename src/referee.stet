@@ -5,7 +5,7 @@ import ./audit { Survey }
 import ./crew { Crew }
 import ./page { PageId }
 import ./tree { Step }
-import ./worker { Batch, Event }
+import ./worker { Chunk, Event }
 
 pub type Violation =
   | wrong_answer(key: Text)
@@ -51,7 +51,7 @@ pub fn Referee.observe(edit self, event: Event, workers: Crew) {
   match event {
     :changed(step) => @record(step)
     :found(key, value) => if @committed.get(key) != value { fail Violation.wrong_answer(key) }
-    :scanned(batch) => @check_batch(batch)
+    :scanned(chunk) => @check_chunk(chunk)
     :went_down(_, _) | :went_right(_, _) | :forwarded(_, _) | :restarted(_) | :tidied => {}
   }
 }
@@ -79,11 +79,11 @@ fn Referee.record(edit self, step: Step) {
   }
 }
 
-fn Referee.check_batch(self, batch: Batch) {
-  var range = @committed.iter().at_least(batch.from)
-  if batch.before is some(limit) { range = range.less_than(limit) }
-  if batch.rows != range.map((key, value) => (copy key, copy value)) {
-    fail Violation.wrong_answer(batch.from)
+fn Referee.check_chunk(self, chunk: Chunk) {
+  var range = @committed.iter().at_least(chunk.from)
+  if chunk.before is some(limit) { range = range.less_than(limit) }
+  if chunk.rows != range.map((key, value) => (copy key, copy value)) {
+    fail Violation.wrong_answer(chunk.from)
   }
 }
 

@@ -137,8 +137,8 @@ test "it objects to an old value, and to a scan or a survey that leaves somethin
   expect game.referee.observe(:found("a", "a"), workers) fails Violation.wrong_answer("a")
   expect game.referee.observe(:changed(:delete(0, "z")), workers) fails Violation.wrong_answer("z")
 
-  batch = Batch { from: "c", before: none, rows: [("c", "c"), ("e", "e")], next: none }
-  expect game.referee.observe(:scanned(batch), workers) fails Violation.wrong_answer("c")
+  chunk = Chunk { from: "c", before: none, rows: [("c", "c"), ("e", "e")], next: none }
+  expect game.referee.observe(:scanned(chunk), workers) fails Violation.wrong_answer("c")
 
   survey = game.bench.survey()
   expect game.referee.check_survey(Survey { ..survey, keys: 4 }) fails Violation.wrong_key_count

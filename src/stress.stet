@@ -90,8 +90,8 @@ pub fn run(edit opened: Store, options: Options) {
 fn contents(edit opened: Store) -> SortedMap<Text, Text> {
   var all = SortedMap<Text, Text>()
   opened.perform(:scan("", none), event => {
-    if event is :scanned(batch) {
-      for (key, value) in batch.rows { _ = all.put(key, value) }
+    if event is :scanned(chunk) {
+      for (key, value) in chunk.rows { _ = all.put(key, value) }
     }
   })
 

@@ -27,8 +27,8 @@ pub fn of_event(event: Event) -> Text {
     :changed(step) => of_step(step)
     :found(key, some(value)) => "finds {quoted(key)} = {quoted(value)}"
     :found(key, none) => "finds no {quoted(key)}"
-    :scanned(batch) if batch.rows.is_empty() => "reads nothing"
-    :scanned(batch) => "reads " + batch.rows.map(((key, _)) => quoted(key)).join(" ")
+    :scanned(chunk) if chunk.rows.is_empty() => "reads nothing"
+    :scanned(chunk) => "reads " + chunk.rows.map(((key, _)) => quoted(key)).join(" ")
     :tidied => "has nothing more to do"
   }
 }

@@ -24,7 +24,7 @@ pub fn Request.is_writer(self) -> Bool { self is :put(_, _) | :delete(_) | :tidy
 
 // What a scan read from one leaf: all that the tree then had in this range of keys. `next` is none
 // for the scan's last leaf.
-pub data Batch { from: Text, before: Text?, rows: List<(Text, Text)>, next: PageId? }
+pub data Chunk { from: Text, before: Text?, rows: List<(Text, Text)>, next: PageId? }
 
 // What a worker did in one step.
 pub type Event =
@@ -34,7 +34,7 @@ pub type Event =
   | restarted(from: PageId)
   | changed(Step)
   | found(key: Text, value: Text?)  // A delete also ends with this if there's nothing to delete.
-  | scanned(Batch)
+  | scanned(Chunk)
   | tidied
 
 pub fn Event.new_page(self) -> PageId? {
@@ -131,7 +131,7 @@ fn Worker.move_on(edit self, place: Place, event: Event, tree: Tree) {
       @request = :tidy(key)
       @place = place
     }
-    :scanned(Batch { before: some(limit), next: some(next), .. }) => {
+    :scanned(Chunk { before: some(limit), next: some(next), .. }) => {
       if edit @request is :scan(from, _) { from = limit }
       @place = Place { ..place, page: next }
     }
@@ -193,7 +193,7 @@ fn View.next_event(self, request: Request, place: Place) -> Event {
 
   match request {
     :get(_) => :found(key, here.find(key).map(at => Text(here.value(at))))
-    :scan(_, before) => :scanned(read_batch(here, key, before))
+    :scan(_, before) => :scanned(read_chunk(here, key, before))
     :put(_, _) if @tree.is_full(here) and here.find(key) is none => @split(id)
     :put(_, value) => :changed(:put(id, key, value))
     :delete(_) if here.find(key) is none => :found(key, none)
@@ -222,18 +222,18 @@ pub proof fn get_can_go_on(tree: Tree, saved: List<Page>, spare: PageId, place: 
 }
 
 // A scan remembers a key and not a position, so it doesn't matter if keys move while it's paused.
-fn read_batch(leaf: Page, from: Str, before: Text?) -> Batch {
-  claim conduct.is_batch_of(leaf, from, before, result)
+fn read_chunk(leaf: Page, from: Str, before: Text?) -> Chunk {
+  claim conduct.is_chunk_of(leaf, from, before, result)
 
   end = if before is some(limit) { leaf.position(limit) } else { leaf.entries.size }
   var rows = List<(Text, Text)>()
   for at in leaf.position(from)..end { rows.push((leaf.entries[at].key, leaf.value(at))) }
 
   if leaf.right is some(link) and not (before is some(limit) and limit <= link.limit) {
-    return Batch { from, before: link.limit, rows, next: link.page }
+    return Chunk { from, before: link.limit, rows, next: link.page }
   }
 
-  Batch { from, before, rows, next: none }
+  Chunk { from, before, rows, next: none }
 }
 
 fn View.split(self, id: PageId) -> Event { :changed(:split(id, @spare)) }

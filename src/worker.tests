@@ -90,7 +90,7 @@ test "a tall tree shrinks to one leaf as its keys are deleted" {
 fn scanned_keys(events: [Event]) -> Text {
   var keys = List<Text>()
   for event in events {
-    if event is :scanned(batch) { keys.append(batch.rows.map(((key, _)) => copy key)) }
+    if event is :scanned(chunk) { keys.append(chunk.rows.map(((key, _)) => copy key)) }
   }
 
   keys.join(" ")
