@@ -1,0 +1,69 @@
+import ./page
+
+fn backlog_of(writes: [Write]) -> Backlog {
+  var backlog = Backlog.new()
+  backlog.add(writes)
+  backlog
+}
+
+// Reads "a" as a put of a new value, and "-a" as a delete.
+fn waiting(words: Str) -> Backlog {
+  backlog_of(words.words().map(word => if word.strip_prefix("-") is some(key) {
+    Write { key, value: none }
+  } else {
+    Write { key: word, value: "new" }
+  }))
+}
+
+fn leaf_with(keys: Str) -> Page {
+  var leaf = page.first_leaf()
+  for key in keys.words() { leaf.put(Entry { key, content: :value("old") }) }
+  leaf
+}
+
+fn Page.keys(self) -> Text { @entries.map(entry => copy entry.key).join(" ") }
+
+test "a key's last waiting write hides what its leaf has" {
+  backlog = waiting("a -b -c c d -d")
+  leaf = leaf_with("a b e")
+  expect ["a", "b", "c", "d", "e", "f"].map(key => backlog.value(leaf, key) else "-")
+    == ["new", "-", "new", "-", "old", "-"]
+  expect backlog.up_to_date(leaf).keys() == "a c e"
+}
+
+test "a leaf only gets the writes in its own range" {
+  var left = leaf_with("a b d e")
+  right = left.split(1)
+  expect waiting("c -d f").up_to_date(left).keys() == "a b c"
+  expect waiting("c -d f").up_to_date(right).keys() == "e f"
+  expect not waiting("d").waits_for(left) and not waiting("c").waits_for(right)
+}
+
+test "a delivery takes the writes nearest to a key, above it first" {
+  leaf = leaf_with("a z")
+  expect waiting("b c d e f").next_delivery(leaf, "c", 4) == Range { from: "c", before: "e" }
+  expect waiting("b c d e f").next_delivery(leaf, "g", 4) == Range { from: "e", before: "g" }
+  expect waiting("-a b c d z").next_delivery(leaf, "", 4) == Range { from: "", before: none }
+  expect waiting("b").next_delivery(leaf_with("a c d e"), each("a", "c"), 4) is none
+}
+
+test "a delivery makes progress, fits its leaf and changes no answer" (
+  writes: List<(u8, Bool)>,
+  present: [u8; 4],
+  near: u8,
+) {
+  var backlog =
+    waiting(writes.map(((n, is_put)) => "{if is_put { "" } else { "-" }}{n % 10}").join(" "))
+  var leaf = leaf_with(present.map(n => "{n % 10}").join(" "))
+  if not backlog.waits_for(leaf) { return }
+
+  range = backlog.next_delivery(leaf, "{near % 10}", 4) else {
+    expect leaf.entries.size == 4
+    return
+  }
+
+  (seen, size) = (backlog.up_to_date(leaf), backlog.size())
+  backlog.write_to(edit leaf, range)
+  backlog.remove(range)
+  expect leaf.entries.size <= 4 and backlog.size() < size and backlog.up_to_date(leaf) == seen
+}

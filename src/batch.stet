@@ -1,0 +1,18 @@
+// Several writes that are committed together, if some conditions hold.
+
+// With no value, the key has to be absent.
+pub data Condition { key: Text, value: Text? }
+
+// With no value, it's a delete.
+pub data Write { key: Text, value: Text? }
+
+// Each list is in the order that it was given in.
+pub data Batch { conditions: List<Condition> = [], writes: List<Write> = [] }
+
+// Of several writes to one key, the last wins.
+pub spec fn last_write(writes: [Write], key: Str) -> Write? {
+  claim result is none or result?.key == key
+
+  last = writes.last() else return none
+  if last.key == key { last } else { last_write(writes[..writes.size - 1], key) }
+}
