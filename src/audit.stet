@@ -5,7 +5,8 @@ import ./tree { Meta }
 pub type Task =
   | post(left: PageId, right: PageId)
   | unlink(left: PageId, right: PageId)
-  | remove(empty: PageId)  // Its removal hasn't begun.
+  | remove(empty: PageId)             // Its removal hasn't begun.
+  | deliver(count: Size, last: Text)  // the backlog, from its first key to this one
 
 // A writer for this key would come across the task.
 pub data Unfinished { task: Task, key: Text }
@@ -75,6 +76,10 @@ pub fn survey<E>(
 
   if walk.seen.find(false) is some(id) { fail Flaw { page: id, problem: :lost } }
 
+  if meta.backlog.next_key("") is some(key) and meta.backlog.last_key() is some(last) {
+    walk.survey.unfinished.push(Unfinished { task: :deliver(meta.backlog.size(), last), key })
+  }
+
   take walk.survey
 }
 
@@ -140,7 +145,9 @@ fn Walk.note(edit self, left: (PageId, Page)?, id: PageId, here: Page) {
 
   if id == @meta.root and not here.is_leaf() and here.is_empty() { @add(:remove(id), here) }
   @survey.pages += 1
-  if here.is_leaf() {
+  if here.is_leaf() and @meta.backlog.waits_for(here) {
+    @survey.keys += @meta.backlog.up_to_date(here).entries.size
+  } else if here.is_leaf() {
     @survey.keys += here.entries.size
   } else {
     for at, entry in here.entries {

@@ -49,3 +49,12 @@ test "it finds a page that's out of place, or lost" {
     problem: :lost,
   }
 }
+
+test "it counts a batch's keys, and lists its writes until they're delivered" {
+  var bench = bench_with("a b c d e")
+  bench.abandon("a -b -bb x y")
+  unfinished: List<Unfinished> = [Unfinished { task: :deliver(5, "y"), key: "a" }]
+  expect bench.survey() == Survey { levels: 2, keys: 6, pages: 3, unfinished }
+  for key in ["a", "x", "y"] { _ = bench.perform(:tidy(key)) }
+  expect bench.survey() == Survey { levels: 2, keys: 6, pages: 4 }
+}

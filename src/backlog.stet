@@ -1,5 +1,6 @@
 // The writes that batches have committed, and that aren't in their leaves yet. What's here for a
 // key is newer than what its leaf has, so every read looks here first.
+import bytes { Bytes }
 import sorted { Iter, SortedMap }
 import ./batch { Write, last_write }
 import ./conduct { is_within }
@@ -9,7 +10,29 @@ import ./page { Content, Entry, Page }
 pub type Backlog { writes: SortedMap<Text, Text?> = SortedMap() }
   claim @writes.is_valid()
 
+pub Backlog is Bytes { is_saved = true }
+
 pub data Range { from: Text, before: Text? }
+
+pub spec fn Range.has(self, key: Str) -> Bool { is_within(key, @from, @before) }
+
+// The write that's waiting for a key.
+pub spec fn Backlog.get(self, key: Str) -> Write? {
+  if @writes.get(key) is some(value) { Write { key, value } } else { none }
+}
+
+// What the leaf will have for a key, once nothing is waiting.
+pub spec fn Backlog.content(self, leaf: Page, key: Str) -> Content? {
+  write = @get(key) else return leaf.content(key)
+  if write.value is some(value) { :value(value) } else { none }
+}
+
+// The leaf has been given the writes that are waiting in this range, and is otherwise as it was.
+pub spec fn Backlog.is_written(self, was: Page, range: Range, now: Page) -> Bool {
+  now.is_placed_as(was) and now.state == was.state and every key: Text {
+    now.content(key) == if range.has(key) { @content(was, key) } else { was.content(key) }
+  }
+}
 
 pub fn Backlog.new() -> Backlog { Backlog {} }
 

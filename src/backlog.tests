@@ -1,18 +1,10 @@
 import ./page
+import ./helpers
 
-fn backlog_of(writes: [Write]) -> Backlog {
-  var backlog = Backlog.new()
-  backlog.add(writes)
-  backlog
-}
-
-// Reads "a" as a put of a new value, and "-a" as a delete.
 fn waiting(words: Str) -> Backlog {
-  backlog_of(words.words().map(word => if word.strip_prefix("-") is some(key) {
-    Write { key, value: none }
-  } else {
-    Write { key: word, value: "new" }
-  }))
+  var backlog = Backlog.new()
+  backlog.add(helpers.writes(words))
+  backlog
 }
 
 fn leaf_with(keys: Str) -> Page {

@@ -1,5 +1,6 @@
 // Ways to set up a tree in memory, and to run workers on it.
 import ./audit { Survey }
+import ./batch { Write }
 import ./crew { Crew, WorkerId }
 import ./tree { Step, Tree }
 import ./worker { Event, Request }
@@ -59,3 +60,15 @@ fn request_for(word: Str, value: Str) -> Request {
 
   :put(word, value)
 }
+
+// Reads "a" as a put of the value "new", and "-a" as a delete.
+pub fn writes(words: Str) -> List<Write> {
+  words.words().map(word => if word.strip_prefix("-") is some(key) {
+    Write { key, value: none }
+  } else {
+    Write { key: word, value: "new" }
+  })
+}
+
+// Leaves the tree as a batch does that's killed just after its commit.
+pub fn Bench.abandon(edit self, words: Str) { @tree.apply(:commit(writes(words))) }

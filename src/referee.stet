@@ -75,7 +75,14 @@ fn Referee.record(edit self, step: Step) {
       _ = @unposted.swap_remove(right)
     }
     :unlink(heir, removed) | :shrink(removed, heir) => @heirs[removed] = heir
-    :detach(_, _, _) => {}
+    :commit(writes) => for write in writes {
+      _ = if write.value is some(value) {
+        @committed.put(write.key, value)
+      } else {
+        @committed.remove(write.key)
+      }
+    }
+    :detach(_, _, _) | :deliver(_, _) => {}
   }
 }
 

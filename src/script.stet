@@ -21,7 +21,7 @@ pub type Instruction =
 // When a worker is paused again, if it hasn't ended by then.
 pub type Pause = after_steps(Int) | after_change(StepKind) | at_end
 
-pub type StepKind = put | delete | split | post | detach | unlink | shrink
+pub type StepKind = put | delete | split | post | detach | unlink | shrink | batch | deliver
 
 table kind_of(step: Step) -> StepKind {
   :put(_, _, _)                    => :put
@@ -31,6 +31,8 @@ table kind_of(step: Step) -> StepKind {
   :detach(_, _, _)                 => :detach
   :unlink(_, _)                    => :unlink
   :shrink(_, _)                    => :shrink
+  :commit(_)                       => :batch
+  :deliver(_, _)                   => :deliver
 }
 
 pub table Problem | message: Str {

@@ -105,7 +105,12 @@ pub spec fn is_held(tree: Whole, id: PageId, since: Int) -> Bool {
 // What a worker has to make sure of before it takes a step.
 pub spec fn allows(tree: Whole, step: Step) -> Bool {
   match step {
-    :put(leaf, key, _) | :delete(leaf, key) => is_leaf_for(tree, leaf, key)
+    :put(leaf, key, _) | :delete(leaf, key) =>
+      is_leaf_for(tree, leaf, key) and tree.meta.backlog.get(key) is none
+    :commit(_) => true
+    :deliver(leaf, range) => tree.has(leaf)
+      and tree.page(leaf).level == 0
+      and every key: Text { not range.has(key) or tree.page(leaf).spans(key) }
     :split(left, right) =>
       tree.has(left) and tree.page(left).state == :settled and not tree.has(right)
     :post(parent, left, right) => is_child(tree, parent, left)

@@ -151,7 +151,7 @@ fn Trial.count(edit self, event: Event, runner: Runner) {
     :post(_, _, right) | :grow(_, _, right) => @splits.complete(right, runner)
     :detach(_, _, right) => @removals.begin(right, runner)
     :unlink(_, right) => @removals.complete(right, runner)
-    :put(_, _, _) | :delete(_, _) | :shrink(_, _) => {}
+    :put(_, _, _) | :delete(_, _) | :shrink(_, _) | :commit(_) | :deliver(_, _) => {}
   }
 }
 

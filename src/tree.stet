@@ -1,5 +1,7 @@
 // The tree's pages in memory, and the steps that change them. This module does no input or output.
 import bytes { Bytes }
+import ./backlog { Backlog, Range }
+import ./batch { Write }
 import ./page { Entry, Page, PageId }
 import ./promises
 import ./sound
@@ -18,6 +20,9 @@ pub type Step =
   | detach(parent: PageId, left: PageId, right: PageId)
   | unlink(left: PageId, right: PageId)
   | shrink(root: PageId, child: PageId)  // This removes a root that has only one child.
+  | commit(writes: List<Write>)  // This adds a batch's writes to the backlog, and changes no page.
+  // This moves the backlog's writes in the range to the leaf.
+  | deliver(leaf: PageId, range: Range)
 
 pub Step is Bytes { is_saved = true }
 
@@ -27,6 +32,8 @@ fn Step.changed_pages(self) -> List<PageId> {
     :put(id, _, _) | :delete(id, _) | :split(id, _) | :grow(_, id, _) | :shrink(id, _) => [id]
     :post(first, second, _) | :unlink(first, second) => [first, second]
     :detach(parent, left, right) => [parent, left, right]
+    :commit(_) => []
+    :deliver(leaf, _) => [leaf]
   }
 }
 
@@ -42,12 +49,13 @@ pub spec fn Step.overwrites_itself(self) -> Bool {
 
 pub spec fn Step.touches(self, id: PageId) -> Bool {
   match self {
-    :put(only, _, _) | :delete(only, _) | :shrink(only, _) => id == only
+    :put(only, _, _) | :delete(only, _) | :shrink(only, _) | :deliver(only, _) => id == only
     :split(first, second)
       | :post(first, second, _)
       | :grow(first, second, _)
       | :unlink(first, second) => id == first or id == second
     :detach(parent, left, right) => id == parent or id == left or id == right
+    :commit(_) => false
   }
 }
 
@@ -61,6 +69,7 @@ pub data Meta {
   page_count: Size = 1,
   step_count: Size = 0,
   free: Deque<Removal> = Deque(),  // oldest first
+  backlog: Backlog = Backlog.new(),
 }
 
 // Says whether to make one page of two neighbors that have the same parent. It's always the right
@@ -199,6 +208,11 @@ pub fn Tree.apply(edit self, step: Step) {
       @pages[root].state = :removed(child)
       @meta.root = child
       @retire(root)
+    }
+    :commit(writes) => @meta.backlog.add(writes)
+    :deliver(leaf, range) => {
+      @meta.backlog.write_to(edit @pages[leaf], range)
+      @meta.backlog.remove(range)
     }
   }
 

@@ -1,4 +1,5 @@
 // The whole tree as claims see it, and what each step does to it. Nothing here runs.
+import ./batch { last_write }
 import ./page { Content, Link, Page, PageId, State }
 import ./tree { Meta, Removal, Step }
 
@@ -29,6 +30,7 @@ pub spec fn Whole.follows(self, was: Whole, step: Step) -> Bool {
     and @meta.root
       == (if step is :grow(root, _, _) | :shrink(_, root) { root } else { was.meta.root })
     and @has_free_list_after(was, step)
+    and @has_backlog_after(was, step)
     and @has_pages_after(was, step)
     and every id: PageId { step.touches(id) or @page(id) == was.page(id) }
 }
@@ -44,6 +46,16 @@ pub spec fn Whole.has_free_list_after(self, was: Whole, step: Step) -> Bool {
     :unlink(_, removed) | :shrink(removed, _) =>
       @free() == was.free() + [Removal { page: removed, step: was.meta.step_count }]
     else => @free() == was.free()
+  }
+}
+
+pub spec fn Whole.has_backlog_after(self, was: Whole, step: Step) -> Bool {
+  every key: Text {
+    @meta.backlog.get(key) == match step {
+      :commit(writes) => last_write(writes, key) else was.meta.backlog.get(key)
+      :deliver(_, range) if range.has(key) => none
+      else => was.meta.backlog.get(key)
+    }
   }
 }
 
@@ -69,6 +81,8 @@ pub spec fn Whole.has_pages_after(self, was: Whole, step: Step) -> Bool {
       and @page(right).state == :removed(left)
       and @page(right).low == was.page(right).low
     :shrink(root, child) => is_marked(was.page(root), @page(root), :removed(child))
+    :commit(_) => true
+    :deliver(leaf, range) => was.meta.backlog.is_written(was.page(leaf), range, @page(leaf))
   }
 }
 

@@ -43,6 +43,8 @@ pub fn of_step(step: Step) -> Text {
     :detach(parent, _, right) => "detaches page {right} from page {parent}"
     :unlink(left, right) => "unlinks page {right}, whose range goes to page {left}"
     :shrink(root, child) => "removes the root, page {root}, in favor of page {child}"
+    :commit(_) => "commits a batch"
+    :deliver(leaf, _) => "delivers batched writes to page {leaf}"
   }
 }
 
@@ -52,6 +54,7 @@ pub fn of_unfinished(work: Unfinished) -> Text {
     :post(left, right) => "split: page {right} left page {left} at {key}, and isn't posted yet"
     :unlink(left, right) => "removal: page {right} is detached, but page {left} still links to it"
     :remove(empty) => "removal: page {empty} is empty, and can be removed"
+    :deliver(count, last) => "batch: {count.with_noun("write", "writes")} from {key} to {quoted(last)}, still to be delivered"
   }
 }
 

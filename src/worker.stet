@@ -123,7 +123,7 @@ fn Worker.move_on(edit self, place: Place, event: Event, tree: Tree) {
   match event {
     :went_down(from, to) => @place = Place { ..place, page: to, parent: from }
     :went_right(_, to) | :forwarded(_, to) => @place = Place { ..place, page: to }
-    :changed(:split(_, _) | :post(_, _, _) | :grow(_, _, _)) => @place = place
+    :changed(:split(_, _) | :post(_, _, _) | :grow(_, _, _) | :deliver(_, _)) => @place = place
     :changed(:detach(_, left, _)) => @place = Place { ..place, page: left }
     // A removal may have left the parent empty, which the worker will see on its way down again.
     :restarted(_) | :changed(:unlink(_, _) | :shrink(_, _)) => @place = none
@@ -135,7 +135,7 @@ fn Worker.move_on(edit self, place: Place, event: Event, tree: Tree) {
       if edit @request is :scan(from, _) { from = limit }
       @place = Place { ..place, page: next }
     }
-    :changed(:put(_, _, _) | :delete(_, _)) | :found(_, _) | :scanned(_) | :tidied =>
+    :changed(:put(_, _, _) | :delete(_, _) | :commit(_)) | :found(_, _) | :scanned(_) | :tidied =>
       @is_done = true
   }
 }
@@ -185,6 +185,13 @@ fn View.next_event(self, request: Request, place: Place) -> Event {
   key = request.key()
   if here.sideways(key) is some(right) { return :went_right(id, right) }
 
+  // A batch's writes go in before any later one, which they would otherwise hide or undo.
+  waiting = @tree.meta.backlog
+  if request.is_writer() and here.is_leaf() and waiting.waits_for(here) {
+    range = waiting.next_delivery(here, key, @tree.meta.capacity) else return @split(id)
+    return :changed(:deliver(id, range))
+  }
+
   // A put is about to fill an empty leaf, so it has no reason to remove it.
   removes_empty = request.is_writer() and not (here.is_leaf() and request is :put(_, _))
   if removes_empty and here.is_empty() and @begin_removal(place) is some(event) { return event }
@@ -192,7 +199,9 @@ fn View.next_event(self, request: Request, place: Place) -> Event {
   if not here.is_leaf() { return :went_down(id, here.child_for(key)) }
 
   match request {
-    :get(_) => :found(key, here.find(key).map(at => Text(here.value(at))))
+    :get(_) => :found(key, waiting.value(here, key))
+    :scan(_, before) if waiting.waits_for(here) =>
+      :scanned(read_chunk(waiting.up_to_date(here), key, before))
     :scan(_, before) => :scanned(read_chunk(here, key, before))
     :put(_, _) if @tree.is_full(here) and here.find(key) is none => @split(id)
     :put(_, value) => :changed(:put(id, key, value))

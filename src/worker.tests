@@ -122,3 +122,39 @@ test "the tree acts as a map" (writes: List<(u8, Bool)>) {
 
   for number in 0..40 { expect bench.lookup("{number}") == model.get("{number}") }
 }
+
+test "reads see a batch's writes before they're delivered, and leave them waiting" {
+  var bench = bench_with("a b c d e f")
+  bench.abandon("a -b bb -e z")
+  expect ["a", "b", "bb", "c", "z"].map(key => bench.lookup(key) else "-")
+    == ["new", "-", "new", "c", "new"]
+  expect scanned_keys(bench.perform(:scan("", none))) == "a bb c d f z"
+  expect scanned_keys(bench.perform(:scan("b", "z"))) == "bb c d f"
+  expect bench.tree.meta.backlog.size() == 5
+}
+
+test "a paused scan sees a batch's writes in the leaves that it has yet to read" {
+  var bench = bench_with("a b c d e f")
+  scan = bench.paused(:scan("", none), 2)  // It has read a and b.
+  bench.abandon("aa -d z")
+  expect scanned_keys(bench.finish(scan)) == "c e f z"
+}
+
+test "a writer delivers what's waiting for its leaf, so its own write isn't undone" {
+  var bench = bench_with("a b c d e f")
+  bench.abandon("a aa -b c")
+  (request, value) = each<(Request, Text?)>((:put("aa", "later"), "later"), (:delete("aa"), none))
+  _ = bench.perform(request)
+  expect bench.tree.meta.backlog.size() == 1
+
+  _ = bench.perform(:tidy("c"))
+  expect bench.tree.meta.backlog.size() == 0 and bench.lookup("aa") == value
+  expect bench.lookup("a") == "new" and bench.lookup("b") is none and bench.lookup("c") == "new"
+}
+
+test "a writer isn't held up by the rest of a large batch" {
+  var bench = bench_with("")
+  bench.abandon(List.filled_by(2000, number => number.zero_pad(4)).join(" "))
+  key = each("", "0000", "1000", "1000x", "1999", "z")
+  expect bench.perform(:put(key, "later")).size < 30 and bench.lookup(key) == "later"
+}
