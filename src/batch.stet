@@ -16,3 +16,10 @@ pub spec fn last_write(writes: [Write], key: Str) -> Write? {
   last = writes.last() else return none
   if last.key == key { last } else { last_write(writes[..writes.size - 1], key) }
 }
+
+// Returns the least and the greatest key that's written.
+pub fn extent(writes: [Write]) -> (Text, Text)? {
+  first = try writes.min_by(write => write.key[..])
+  last = try writes.max_by(write => write.key[..])
+  (first.key, last.key)
+}

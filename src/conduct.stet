@@ -35,7 +35,9 @@ pub spec fn is_proper(tree: Whole, request: Request, id: PageId, event: Event) -
       request == :put(written, value) and is_leaf_for(tree, leaf, key)
     :changed(:delete(leaf, deleted)) => request == :delete(deleted) and is_leaf_for(tree, leaf, key)
     :changed(_) | :restarted(_) => request.is_writer() and is_upkeep(tree, id, event)
-    :tidied => request is :tidy(_)
+    :tidied => request is :tidy(_) | :sweep(_, _)
+    :turned_to(_) => request is :sweep(_, _)
+    :refused(_) => request is :batch(_)
   }
 }
 

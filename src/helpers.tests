@@ -1,6 +1,6 @@
 // Ways to set up a tree in memory, and to run workers on it.
 import ./audit { Survey }
-import ./batch { Write }
+import ./batch { Batch, Condition, Write }
 import ./crew { Crew, WorkerId }
 import ./tree { Step, Tree }
 import ./worker { Event, Request }
@@ -70,5 +70,20 @@ pub fn writes(words: Str) -> List<Write> {
   })
 }
 
+// Among the conditions, "a=1" expects a value, and "a" expects the key to be absent.
+pub fn batch_of(conditions: Str, written: Str) -> Request {
+  :batch(Batch {
+    conditions: conditions.words().map(word => {
+      (key, value) = word.cut('=')
+      Condition { key, value: value.map(text => Text(text)) }
+    }),
+    writes: writes(written),
+  })
+}
+
 // Leaves the tree as a batch does that's killed just after its commit.
-pub fn Bench.abandon(edit self, words: Str) { @tree.apply(:commit(writes(words))) }
+pub fn Bench.abandon(edit self, words: Str) {
+  id = @crew.start(batch_of("", words))
+  while @step(id) is not :changed(:commit(_)) {}
+  @crew.kill(id)
+}

@@ -2,14 +2,16 @@
 // own record of what has happened, and doesn't look at pages or at how workers decide.
 import sorted { SortedMap }
 import ./audit { Survey }
+import ./batch { Condition }
 import ./crew { Crew }
 import ./page { PageId }
 import ./tree { Step }
-import ./worker { Chunk, Event }
+import ./worker { Chunk, Event, Request }
 
 pub type Violation =
   | wrong_answer(key: Text)
   | wrong_key_count
+  | wrong_verdict
   | not_posted_once(PageId)
   | reused_early(PageId)
 
@@ -18,6 +20,7 @@ pub Violation is Shown {
     match self {
       :wrong_answer(key) => "the answer for {key} isn't what was committed"
       :wrong_key_count => "the tree doesn't have as many keys as were committed"
+      :wrong_verdict => "a batch wasn't committed or refused as it should have been"
       :not_posted_once(id) => "the split that made page {id} wasn't posted exactly once"
       :reused_early(id) => "page {id} was reused while a worker could still land on it"
     }
@@ -44,8 +47,13 @@ fn unposted_pages(survey: Survey) -> Set<PageId> {
   pages
 }
 
-// Call this after every step of every worker.
-pub fn Referee.observe(edit self, event: Event, workers: Crew) {
+// Call this after every step of every worker, with the request that it had before or began with.
+pub fn Referee.observe_step(edit self, request: Request, event: Event, workers: Crew) {
+  if event is :changed(:commit(_)) | :refused(_) { @check_verdict(request, event) }
+  @observe(event, workers)
+}
+
+fn Referee.observe(edit self, event: Event, workers: Crew) {
   if event.new_page() is some(id) { @check_reuse(id, workers) }
 
   match event {
@@ -53,6 +61,7 @@ pub fn Referee.observe(edit self, event: Event, workers: Crew) {
     :found(key, value) => if @committed.get(key) != value { fail Violation.wrong_answer(key) }
     :scanned(chunk) => @check_chunk(chunk)
     :went_down(_, _) | :went_right(_, _) | :forwarded(_, _) | :restarted(_) | :tidied => {}
+    :refused(_) | :turned_to(_) => {}
   }
 }
 
@@ -84,6 +93,20 @@ fn Referee.record(edit self, step: Step) {
     }
     :detach(_, _, _) | :deliver(_, _) => {}
   }
+}
+
+fn Referee.check_verdict(self, request: Request, event: Event) {
+  :batch(wanted) = request else fail Violation.wrong_verdict
+  corrections = wanted.conditions
+    .filter(condition => @committed.get(condition.key) != condition.value)
+    .map(wrong => Condition { key: wrong.key, value: @committed.get(wrong.key) })
+  due: Event = if corrections.is_empty() {
+    :changed(:commit(wanted.writes))
+  } else {
+    :refused(corrections)
+  }
+
+  if event != due { fail Violation.wrong_verdict }
 }
 
 fn Referee.check_chunk(self, chunk: Chunk) {

@@ -1,6 +1,8 @@
 import random
+import ./page
+import ./batch { Batch, Write }
 import ./crew { WorkerId }
-import ./helpers { Bench, bench_with }
+import ./helpers { Bench, batch_of, bench_with }
 import ./worker { Request }
 
 // A tree whose every step is watched.
@@ -18,8 +20,9 @@ fn game_with(keys: Str, deleted: Str = "") -> Game {
 }
 
 fn Game.step(edit self, id: WorkerId) {
+  request = @bench.crew.workers[id].request
   event = @bench.step(id)
-  @referee.observe(event, @bench.crew)
+  @referee.observe_step(request, event, @bench.crew)
   if event is :changed(_) {
     @referee.check_survey(@bench.survey())
     for key in @referee.committed.keys() {
@@ -30,7 +33,13 @@ fn Game.step(edit self, id: WorkerId) {
 
 fn Game.fingerprint(self) -> Text {
   meta = @bench.tree.meta
-  var text = "{meta.root} {meta.free.map(removal => removal)}"
+  var text = "{meta.root} {meta.free.map(removal => removal)} {meta.backlog.size()}"
+  var from = ""
+  while meta.backlog.next_key(from) is some(key) {
+    text.add("{key}={meta.backlog.value(page.first_leaf(), key) else "-"} ")
+    from = "{key}\u{0}"
+  }
+
   for id in 0..meta.page_count {
     here = @bench.tree.page(id)
     text.add("{here.state} {here.right?.page else -1} {here.entries}")
@@ -38,7 +47,7 @@ fn Game.fingerprint(self) -> Text {
 
   for id in @bench.crew.workers.keys().sorted() {
     runner = @bench.crew.workers[id]
-    text.add("{id} {runner.request.key()} {runner.request is :tidy(_)}")
+    text.add("{id} {runner.request.key()} {runner.request is :tidy(_) | :sweep(_, _)}")
     if runner.place is some(place) {
       text.add("{place.page} {place.parent else -1} {place.since}")
     }
@@ -101,6 +110,22 @@ test "every interleaving of a branch's removal, a put and a scan" {
   ])
 }
 
+test "every interleaving of a batch that splits, a later put and a scan" {
+  explore(game_with("a b c d"), [batch_of("a=a", "-a bb e f"), :put("e", "1"), :scan("", none)])
+}
+
+test "every interleaving of a batch that empties pages, a delete and a search" {
+  explore(game_with("a b c d e f g"), [batch_of("d=d", "-a -b -c -d"), :delete("d"), :get("c")])
+}
+
+test "every interleaving of two batches that expect the same value, and a put" {
+  explore(game_with("a b c d e"), [
+    batch_of("a=a", "a -e"),
+    batch_of("a=a f", "-a f"),
+    :put("f", "1"),
+  ])
+}
+
 test "many workers, some of them killed, keep every promise" (seed: u32) {
   var game = game_with(""), rng = random.new(seed)
   for turn in 0..1500 {
@@ -119,6 +144,45 @@ test "many workers, some of them killed, keep every promise" (seed: u32) {
     id = ids[max(rng.below(ids.size), rng.below(ids.size))]
     if rng.below(30) == 0 { game.bench.crew.kill(id) } else { game.step(id) }
   }
+}
+
+test "so do many batches among them" (seed: u32) {
+  var game = game_with(""), rng = random.new(seed)
+  for turn in 0..800 {
+    if game.bench.crew.workers.size < 6 {
+      first = rng.below(40)
+      key = first.zero_pad(2)
+      is_growing = turn % 400 < 200
+      writes = List.filled_by(rng.below(12), at => Write {
+        key: (first + at).zero_pad(2),
+        value: if is_growing or rng.below(8) == 0 { "{turn}" } else { none },
+      })
+
+      condition = Condition { key, value: game.referee.committed.get(key) }
+      _ = game.bench.crew.start(match rng.below(6) {
+        0 => :scan(key, none)
+        1 => :put(key, "{turn}")
+        2 => :delete(key)
+        3 => :batch(Batch { writes })
+        else => :batch(Batch { conditions: [condition], writes })
+      })
+    }
+
+    ids = game.bench.crew.workers.keys()
+    id = ids[max(rng.below(ids.size), rng.below(ids.size))]
+    if rng.below(30) == 0 { game.bench.crew.kill(id) } else { game.step(id) }
+  }
+}
+
+test "the referee objects to a wrong verdict on a batch" {
+  var game = game_with("a b")
+  (request, event) = each<(Request, Event)>(
+    (batch_of("a=b", ""), :changed(:commit([]))),
+    (batch_of("a=a", "b"), :changed(:commit([]))),
+    (batch_of("a=a", ""), :refused([Condition { key: "a", value: "a" }])),
+    (batch_of("a b", ""), :refused([Condition { key: "a", value: "a" }])),
+  )
+  expect game.referee.observe_step(request, event, game.bench.crew) fails Violation.wrong_verdict
 }
 
 test "the referee objects to each broken promise" {

@@ -280,8 +280,9 @@ fn Twin.new() -> Twin {
 }
 
 fn Twin.step(edit self, id: WorkerId) -> Event {
+  request = @bench.crew.workers[id].request
   event = @bench.step(id)
-  @referee.observe(event, @bench.crew)
+  @referee.observe_step(request, event, @bench.crew)
   event
 }
 

@@ -32,7 +32,7 @@ pub Options is cli.Cli {
 }
 
 // A worker that's under way. Workers are numbered from 1 in the output.
-data Runner { id: WorkerId, number: Int }
+data Runner { id: WorkerId, number: Int, request: Request }
 
 // Counts one kind of work that takes two steps, and remembers who began each piece of it.
 type Tally {
@@ -105,7 +105,7 @@ fn Trial.start_worker(edit self, edit opened: Store) {
     Console.print("w{@started} starts to {wording.of_request(request)}")
   }
 
-  @runners.push(Runner { id: opened.start(request), number: @started })
+  @runners.push(Runner { id: opened.start(request), number: @started, request })
 }
 
 // The load comes in waves, since an even mix would seldom empty a page. It scatters puts for a
@@ -135,7 +135,7 @@ fn Trial.take_turn(edit self, edit opened: Store) {
   } else {
     event = opened.step(runner.id)
     if @options.trace { Console.print("w{runner.number} {wording.of_event(event)}") }
-    @referee.observe(event, opened.crew)
+    @referee.observe_step(runner.request, event, opened.crew)
     @count(event, runner)
     if @options.audit and event is :changed(_) { @audit(edit opened) }
   }

@@ -15,6 +15,11 @@ pub fn of_request(request: Request) -> Text {
     :put(key, value) => "put {quoted(key)} = {quoted(value)}"
     :delete(key) => "delete {quoted(key)}"
     :tidy(key) => "tidy the way to {quoted(key)}"
+    :batch(wanted) => {
+      conditions = wanted.conditions.size.with_noun("condition", "conditions")
+      "commit a batch of {wanted.writes.size.with_noun("write", "writes")}, on {conditions}"
+    }
+    :sweep(from, last) => "deliver batched writes from {quoted(from)} to {quoted(last)}"
   }
 }
 
@@ -30,6 +35,8 @@ pub fn of_event(event: Event) -> Text {
     :scanned(chunk) if chunk.rows.is_empty() => "reads nothing"
     :scanned(chunk) => "reads " + chunk.rows.map(((key, _)) => quoted(key)).join(" ")
     :tidied => "has nothing more to do"
+    :refused(corrections) => "is refused at {quoted(corrections[0].key)}"
+    :turned_to(key) => "goes back to the root, for {quoted(key)}"
   }
 }
 

@@ -1,5 +1,6 @@
 // One request on its way through the tree. It holds no lock, so between any two of its steps it can
 // be paused or killed, and others can change the pages that it's about to visit.
+import ./batch { Batch, Condition }
 import ./conduct { is_repair, is_upkeep }
 import ./page { Page, PageId }
 import ./progress
@@ -13,14 +14,17 @@ pub type Request =
   | put(key: Text, value: Text)
   | delete(key: Text)
   | tidy(key: Text)  // Completes what's unfinished on the way to the key, as every writer does.
+  | batch(Batch)
+  | sweep(from: Text, last: Text)  // Tidies each key from one to the other that's in the backlog.
 
 pub fn Request.key(self) -> Str {
   match self {
-    :get(key) | :scan(key, _) | :put(key, _) | :delete(key) | :tidy(key) => key
+    :get(key) | :scan(key, _) | :put(key, _) | :delete(key) | :tidy(key) | :sweep(key, _) => key
+    :batch(_) => ""  // It's judged from the root, before it goes to any key.
   }
 }
 
-pub fn Request.is_writer(self) -> Bool { self is :put(_, _) | :delete(_) | :tidy(_) }
+pub fn Request.is_writer(self) -> Bool { self is not :get(_) | :scan(_, _) }
 
 // What a scan read from one leaf: all that the tree then had in this range of keys. `next` is none
 // for the scan's last leaf.
@@ -36,6 +40,8 @@ pub type Event =
   | found(key: Text, value: Text?)  // A delete also ends with this if there's nothing to delete.
   | scanned(Chunk)
   | tidied
+  | refused(List<Condition>)  // For each of a batch's false conditions, the one that's true.
+  | turned_to(key: Text)      // A sweep goes back to the root, for its next key.
 
 pub fn Event.new_page(self) -> PageId? {
   if self is :changed(step) { step.new_page() } else { none }
@@ -135,7 +141,17 @@ fn Worker.move_on(edit self, place: Place, event: Event, tree: Tree) {
       if edit @request is :scan(from, _) { from = limit }
       @place = Place { ..place, page: next }
     }
-    :changed(:put(_, _, _) | :delete(_, _) | :commit(_)) | :found(_, _) | :scanned(_) | :tidied =>
+    :changed(:commit(writes)) => if batch.extent(writes) is some((first, last)) {
+      @request = :sweep(first, last)
+      @place = none
+    } else {
+      @is_done = true
+    }
+    :turned_to(key) => {
+      if edit @request is :sweep(from, _) { from = key }
+      @place = none
+    }
+    :changed(:put(_, _, _) | :delete(_, _)) | :found(_, _) | :scanned(_) | :tidied | :refused(_) =>
       @is_done = true
   }
 }
@@ -181,6 +197,7 @@ fn View.next_event(self, request: Request, place: Place) -> Event {
   here = @page(id)
   if here.state is :removed(heir) { return :forwarded(id, heir) }
   if request.is_writer() and @unfinished_work(place) is some(event) { return event }
+  if request is :batch(wanted) { return judge(@tree, wanted) }
 
   key = request.key()
   if here.sideways(key) is some(right) { return :went_right(id, right) }
@@ -207,7 +224,35 @@ fn View.next_event(self, request: Request, place: Place) -> Event {
     :put(_, value) => :changed(:put(id, key, value))
     :delete(_) if here.find(key) is none => :found(key, none)
     :delete(_) => :changed(:delete(id, key))
-    :tidy(_) => :tidied
+    :sweep(_, last) if waiting.next_key(key) is some(next) and next <= last => :turned_to(next)
+    :tidy(_) | :sweep(_, _) => :tidied
+    :batch(_) => panic("a batch has been judged by now")
+  }
+}
+
+// All of the conditions are read in the step that commits, so nothing can change in between.
+fn judge(tree: Tree, wanted: Batch) -> Event {
+  var corrections = List<Condition>()
+  for condition in wanted.conditions {
+    value = look_up(tree, condition.key)
+    if value != condition.value { corrections.push(Condition { key: condition.key, value }) }
+  }
+
+  if corrections.is_empty() { :changed(:commit(wanted.writes)) } else { :refused(corrections) }
+}
+
+// A whole search, with no pause.
+pub fn look_up(tree: Tree, key: Str) -> Text? {
+  var id = tree.meta.root
+  loop {
+    here = tree.page(id)
+    if here.sideways(key) is some(right) {
+      id = right
+    } else if here.is_leaf() {
+      return tree.meta.backlog.value(here, key)
+    } else {
+      id = here.child_for(key)
+    }
   }
 }
 

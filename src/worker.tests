@@ -1,5 +1,5 @@
 import ./page
-import ./helpers { bench_with, changes }
+import ./helpers { batch_of, bench_with, changes }
 
 test "a split, its posting and the put are three steps" {
   var bench = bench_with("a b c d")
@@ -157,4 +157,78 @@ test "a writer isn't held up by the rest of a large batch" {
   bench.abandon(List.filled_by(2000, number => number.zero_pad(4)).join(" "))
   key = each("", "0000", "1000", "1000x", "1999", "z")
   expect bench.perform(:put(key, "later")).size < 30 and bench.lookup(key) == "later"
+}
+
+test "a batch commits in one step, and its deliveries and splits are others" {
+  var bench = bench_with("a b c")
+  kinds = changes(bench.perform(batch_of("a=a d", "d e f"))).map(step => Text("{step}".cut('(').0))
+  expect kinds.join(" ") == "commit deliver split grow deliver"
+  expect bench.survey().keys == 6 and bench.survey().unfinished == []
+}
+
+test "a refused batch changes nothing, and says what's true in place of each false condition" {
+  var bench = bench_with("a b c d e")
+  expect bench.perform(batch_of("e z= a=a y a=b", "-e z a")) == [
+    :refused([
+      Condition { key: "e", value: "e" },
+      Condition { key: "z", value: none },
+      Condition { key: "a", value: "a" },
+    ]),
+  ]
+}
+
+test "a batch's conditions see an earlier one's writes, and its own writes replace them" {
+  var bench = bench_with("a b")
+  first = bench.paused(batch_of("a=a", "a -b c"), 1)
+  expect bench.perform(batch_of("a=a", "-a")) is [:refused(_)]
+  _ = bench.paused(batch_of("a=new b", "-a b"), 1)
+  _ = bench.finish(first)
+  expect scanned_keys(bench.perform(:scan("", none))) == "b c"
+}
+
+test "a batch that deletes every key shrinks a tall tree to one leaf" {
+  var bench = bench_with("")
+  keys = List.filled_by(200, number => (number * 77 % 200).zero_pad(3))
+  if each(true, false) {
+    _ = bench.perform(batch_of("", keys.join(" ")))
+  } else {
+    for key in keys { _ = bench.perform(:put(key, "")) }
+  }
+
+  _ = bench.perform(batch_of("", keys.map(key => "-{key}").join(" ")))
+  expect bench.tree.page(bench.tree.meta.root) == page.first_leaf()
+}
+
+test "batches act as their writes do on a map, and complete all that they begin" (
+  batches: List<List<(u8, u8, Bool)>>,
+) {
+  var bench = bench_with(""), model = Map<Text, Text>()
+  for index, runs in batches {
+    var writes = List<batch.Write>()
+    for (first, count, is_put) in runs {
+      for number in 0..Int(count % 30) {
+        key = ((first + number) % 120).zero_pad(3)
+        value = "{index} {writes.size}"
+        writes.push(batch.Write { key, value: if is_put { value } else { none } })
+        if is_put { model[key] = value } else { _ = model.swap_remove(key) }
+      }
+    }
+
+    _ = bench.perform(:batch(Batch { writes }))
+    expect bench.survey().keys == model.size
+
+    // As after deletes, an empty page may have had no neighbor with room when the writer passed.
+    expect bench.survey().unfinished.all(work => work.task is :remove(_))
+  }
+
+  for key, value in model { expect bench.lookup(key) == value }
+}
+
+test "a batch removes the pages that its deletes would, one at a time" (first: u8, count: u8) {
+  var bench = bench_with(List.filled_by(100, n => (n * 37 % 100).zero_pad(2)).join(" "))
+  var twin = copy bench
+  doomed = List.filled_by(count % 100, n => (first % 100 + n).zero_pad(2)).sorted()
+  _ = bench.perform(batch_of("", doomed.map(key => "-{key}").join(" ")))
+  for key in doomed { _ = twin.perform(:delete(key)) }
+  expect bench.survey() == twin.survey()
 }
