@@ -115,7 +115,13 @@ pub fn restart(path: Path, checkpoint: [u8]) {
   io.save(path, head + frame(checkpoint, head.size, salt))
 }
 
-pub type Writer { path: Path, file: io.File, salt: u64, size: Size, record_count: Size = 0 }
+pub type Writer {
+  path: Path,
+  file: io.File,
+  salt: u64,
+  size: Size,
+  pub readonly record_count: Size = 0,
+}
 
 // Opens a log that's bare and synced. Don't add to one that has an earlier run's records: if that
 // run's last sync failed, its record may read back now and yet be missing after a power cut.

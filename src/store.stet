@@ -6,6 +6,7 @@
 import bytes { Bytes }
 import io
 import ./audit { Survey }
+import ./batch { Batch, Condition }
 import ./crew { Crew, WorkerId }
 import ./log { Damaged }
 import ./page { Page, PageId }
@@ -142,6 +143,25 @@ pub fn Store.get(edit self, key: Str) -> Text? {
   answer
 }
 
+// Runs a batch to its end. If it's refused, returns the conditions that would have held in place of
+// the false ones. The steps after its commit change no key and aren't reported, so they share a
+// sync.
+pub fn Store.run_batch(edit self, take wanted: Batch) -> List<Condition>? {
+  claim if succeeds and result is none { log.Writer.add returned _ }
+  claim if succeeds { @unsynced.is_empty() }
+
+  id = @start(:batch(wanted))
+  loop {
+    event = @step(id)
+    if event is :refused(corrections) { return corrections }
+    if event is :changed(:commit(_)) { break }
+  }
+
+  while @crew.workers.has(id) { _ = @step_unsynced(id) }
+  @sync()
+  none
+}
+
 // For loading many keys. The key is only durable after the next `step` or `close`.
 pub fn Store.put_unsynced(edit self, take key: Text, take value: Text) {
   id = @start(:put(key, value))
@@ -156,6 +176,13 @@ fn Store.step_unsynced(edit self, id: WorkerId) -> Event {
     @tree.unload_saved()
     @spent = 0
     @largest_read = 0
+  }
+
+  // Otherwise a batch would be judged again from its start, for each page that it found missing.
+  if @crew.workers[id].request is :batch(wanted) {
+    for key in wanted.conditions.map(condition => copy condition.key) {
+      _ = @with_pages((edit tree, edit _) => worker.look_up(tree, key))
+    }
   }
 
   event = @with_pages((edit tree, edit workers) => workers.step(id, edit tree))
@@ -186,7 +213,8 @@ fn Store.take_writer(edit self) -> log.Writer {
 }
 
 fn Store.checkpoint(edit self) {
-  if @tree.unsaved.is_empty() { return }
+  // A batch's commit changes no page.
+  if @tree.unsaved.is_empty() and @writer?.record_count == 0 { return }
 
   _ = @take_writer()
   @save_checkpoint()

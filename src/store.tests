@@ -3,7 +3,7 @@ import sim
 import sorted { SortedMap }
 import system { FakeDisk, FsError }
 import ./audit { Unfinished }
-import ./helpers { Bench, bench_with, changes, requests }
+import ./helpers { Bench, batch_of, bench_with, changes, requests }
 import ./referee { Referee }
 
 with Fs, Disk, FileInfo, FileControl = FakeDisk.new()
@@ -397,9 +397,9 @@ test "interleaved workers take the same steps, however often pages are dropped" 
 
 const busy_plan: List<Request> = requests(
   "a b c d e a f ?e g h c.. i e j -a -b ?b -c -d b.. -e -f -g -h ?h -i -a -b -c -d -e j k l m ?j n e o"
-)
+) + [batch_of("a", "a b c d p -j -k"), batch_of("a", "a -m"), :put("b", "later"), :get("p")]
 
-const most_busy_changes = 260
+const most_busy_changes = 340
 
 fn Shift.work(edit self) { @interleave(busy_plan, seed: 1, budget: 120) }
 
@@ -412,7 +412,8 @@ test "the next test reaches every write, and every kind of step" {
 
   steps = changes(shift.events)
   kinds = Set.of(steps.map(step => Text("{step}".cut('(').0)))
-  expect kinds.keys().sorted().join(" ") == "delete detach grow post put shrink split unlink"
+  expect kinds.keys().sorted().join(" ")
+    == "commit delete deliver detach grow post put shrink split unlink"
   added = steps.filter_map(step => step.new_page())
   expect Set.of(added).size < added.size                  // A page is reused.
   expect Fs.changes_tried - before > 2 * steps.size + 40  // There are several checkpoints.
@@ -432,4 +433,112 @@ test "a power cut or a failure at any write among several workers leaves whole s
   shift.expect_to_be_finished()
   Disk.restart(0)
   shift.expect_recovered()
+}
+
+// Each expects what the one before it wrote. They split pages, remove some and reuse them.
+const batch_plan: List<Request> = [
+  batch_of("a", "l k j i h g f e d c b a"),
+  batch_of("a=new m", "-a -b -c -d -e -f -g m n"),
+  batch_of("a m=new", "a b c -l -m"),
+]
+
+const keys_after_batches: List<Text> = [
+  "",
+  "a b c d e f g h i j k l",
+  "h i j k l m n",
+  "a b c h i j k n",
+]
+
+const most_batch_changes = 200
+
+// Carries on from the first batch that wasn't reported, which may have been committed.
+fn run_batches(edit done: Int, budget: Size, is_stepped: Bool) {
+  var store = Store.open("db", :read_write, budget)
+  for request in batch_plan[done..] {
+    if is_stepped {
+      store.perform(request, event => if event is :changed(:commit(_)) | :refused(_) { done += 1 })
+    } else if request is :batch(wanted) {
+      _ = store.run_batch(wanted)
+      done += 1
+    }
+  }
+
+  store.close()
+}
+
+fn expect_whole_batches(done: Int) -> Text {
+  keys = recovered_rows(requests("a b c d e f g h i j k l m n")).keys().join(" ")
+  expect keys == keys_after_batches[done] or keys == keys_after_batches.get(done + 1)
+  keys
+}
+
+test "a power cut or a failure at any write leaves all of a batch or none of it" {
+  create("db", 4)
+  var done = 0, was_cut = false
+  (budget, is_stepped) = each((120, false), (default_budget, false), (300, true))
+  at = each(0..=most_batch_changes)
+  Disk.garbles_torn_writes = true
+  if each(true, false) { Disk.power_loss_after = at } else { Fs.failing_changes = [at] }
+  run_batches(edit done, budget, is_stepped) catch io.Error(_) { was_cut = true }
+  expect at < most_batch_changes or not was_cut
+  Fs.failing_changes = []
+  Disk.restart(each(0, at + 1))
+  _ = expect_whole_batches(done)
+
+  run_batches(edit done, budget, is_stepped)
+  expect expect_whole_batches(done) == keys_after_batches[3]
+}
+
+test "so does a kill at any write, and what's read then outlasts a power cut" {
+  create("db", 4)
+  var done = 0
+  at = each(0..most_batch_changes)
+  Disk.snapshot_at = at
+  run_batches(edit done, budget: 120, is_stepped: false)
+  with Fs, Disk, FileInfo, FileControl = Disk.at_snapshot() {
+    writes = requests("a b c d e f g h i j k l m n")
+    expect keys_after_batches.has(recovered_rows(writes).keys().join(" "))
+    expect_reads_to_last(writes, each(0, at + 1))
+  }
+}
+
+test "a batch that has just committed outlasts a power cut, and never undoes a later write" {
+  var store = store_with("a b c d e f", budget: each(0, default_budget))
+  id = store.start(batch_of("a=a f=f", "-a b x y z"))
+  expect store.step(id) is :changed(:commit(_))
+  if each(true, false) { store.close() } else { _ = take store }
+  Disk.restart(each(0..3))
+
+  var reopened = Store.open("db", :read_write)
+  expect reopened.get("a") is none and reopened.get("z") == "new"
+  expect reopened.unfinished() == [Unfinished { task: :deliver(5, "z"), key: "a" }]
+  reopened.put("y", "later")
+  reopened.perform(:sweep("a", "z"), _ => {})
+  expect reopened.unfinished() == [] and reopened.survey().keys == 8
+  expect reopened.get("b") == "new" and reopened.get("y") == "later"
+}
+
+test "closing a store leaves no commit to replay" {
+  var store = store_with("a")
+  store.checkpoint()
+  _ = store.step(store.start(batch_of("", "b")))
+  store.close()
+  expect log.parse(io.read("db/log")).is_bare
+}
+
+test "interleaved batches take the same steps, however often pages are dropped" (seed: u32) {
+  var rng = random.new(seed), all = List<Request>()
+  for turn in 0..50 {
+    first = 10 + rng.below(20)
+    sign = if turn % 30 < 15 { "" } else { "-" }
+    written = List.filled_by(rng.below(8), at => "{sign}{first + at}").join(" ")
+    all.push(batch_of(["", "{first}", "{first}=new"][rng.below(3)], written))
+    all.append(requests(["{first}", "-{first}", "?{first}", "{first}.."][rng.below(4)]))
+  }
+
+  create("db", 4)
+  var shift = Shift {}
+  shift.interleave(all, seed, budget: [0, 100, 600][seed % 3])
+  shift.expect_recovered()
+  shift.expect_to_be_finished()
 }
