@@ -3,6 +3,7 @@ import cli
 import io
 import system
 import ./audit { Flaw }
+import ./batch { Batch }
 import ./crew
 import ./inspect
 import ./log { Damaged }
@@ -18,7 +19,7 @@ import ./worker { Request }
 claim never uses tree.Tree.apply except [worker.Worker.step, store.Store.replay]
 claim never uses worker.Worker.step except [crew.Crew.step]
 
-// Every other command syncs each step.
+// Every other command syncs a step before it reports it or ends.
 claim never uses store.Store.put_unsynced except [load]
 
 // Keeps keys and values in a B-link tree, in the folder DIR.
@@ -31,6 +32,7 @@ type Command =
   | delete(key: Text)  // remove a key
   | scan(Scan)  // print keys in order, each with a tab and its value
   | load  // put the rows on standard input, written as scan prints them
+  | batch  // commit the writes on standard input together, if the conditions there hold
   | run  // interleave and kill workers, as the script on standard input says
   | stress(stress.Options)  // interleave and kill workers at random, and check every answer
   | pending  // list unfinished splits and removals
@@ -57,7 +59,8 @@ Scan is cli.Cli {
 
 type NoSuchKey {}
 type NotText {}
-type BadRow { line_number: Int }
+type Refused {}
+type BadLine { line_number: Int, expected: Text }
 
 fn run(folder: Path, command: Command) {
   match command {
@@ -71,6 +74,7 @@ fn run(folder: Path, command: Command) {
     :delete(key) => write(folder, :delete(as_typed(key)))
     :scan(range) => scan(folder, range)
     :load => load(folder)
+    :batch => run_batch(folder)
     :run => {
       lines = script.parse(io.read_stdin())
       with_writable(folder, (edit opened) => script.run(edit opened, lines))
@@ -118,15 +122,39 @@ fn load(folder: Path) {
   })
 }
 
-fn for_each_row<E>(input: [u8], handle: fn(Str, Str) fails E | BadRow) {
+fn for_each_row<E>(input: [u8], handle: fn(Str, Str) fails E | BadLine) {
+  for_each_line(input, "a key, a tab and a value", line => {
+    (key, value) = rows.parse(line) else return false
+    handle(key, value)
+    true
+  })
+}
+
+// As in `load`, all of the input is read first. The store is closed before a refusal is printed.
+fn run_batch(folder: Path) {
+  var wanted = Batch {}
+  for_each_line(io.read_stdin(), batch_lines, line => {
+    rows.fields(line) is some(fields) and wanted.add(fields) == fields.size
+  })
+
+  var opened = Store.open(folder, :read_write)
+  refusal = opened.run_batch(wanted)
+  opened.close()
+  if refusal is some(corrections) {
+    io.write_stdout(corrections.map(condition => condition.line()).join(""))
+    fail Refused {}
+  }
+}
+
+const batch_lines = "put KEY VALUE, delete KEY, expect KEY VALUE or absent KEY, separated by tabs"
+
+// Passes on each line that isn't empty. `handle` returns false for a bad one.
+fn for_each_line<E>(input: [u8], expected: Str, handle: fn(Str) -> Bool fails E | BadLine) {
   var line_number = 0
   for line in input.split('\n') {
     line_number += 1
-    text = (line.strip_suffix("\r") else line).utf8() else fail BadRow { line_number }
-    if text.is_empty() { continue }
-
-    (key, value) = rows.parse(text) else fail BadRow { line_number }
-    handle(key, value)
+    text = (line.strip_suffix("\r") else line).utf8() else fail BadLine { line_number, expected }
+    if not text.is_empty() and not handle(text) { fail BadLine { line_number, expected } }
   }
 }
 
@@ -140,7 +168,8 @@ fn main() -> u8 {
     return match e {
       NoSuchKey(_) => complain(1, "no such key")
       NotText(_) => complain(2, "a key or a value isn't UTF-8")
-      BadRow(row) => complain(2, "line {row.line_number}: expected a key, a tab and a value")
+      Refused(_) => 1
+      BadLine(line) => complain(2, "line {line.line_number}: expected {line.expected}")
       Mistake(mistake) => complain(2, "line {mistake.line_number}: {mistake.problem.message}")
       io.Error(error) => complain(2, error.unquoted())
       Damaged(damage) => complain(3, "{damage}")

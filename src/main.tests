@@ -130,6 +130,94 @@ test "a bad row is refused, and none of the rows are loaded" with scenarios {
   })
 }
 
+// Writes a batch's lines with a bar for each tab.
+fn tabbed(lines: [Str]) -> Text { lines.map(line => line.replace("|", "\t") + "\n").join("") }
+
+fn with_accounts(scene: fn()) {
+  with_store("", () => {
+    puts = "jon ivy hal gus fay eve dan cat bob ann".words().map(name => "put\t{name}\t100\n")
+    notes = tabbed(["put|memo|", `put|two words|a\tb\nc`])
+    expect output("db batch", "absent\tann\n" + puts.join("") + notes) == ""
+    scene()
+  })
+}
+
+fn transfer() {
+  input = tabbed([
+    "put|ann|70", "put|jon|130", "expect|ann|100", "expect|jon|100", "expect|memo|", "",
+    "delete|bob\r", "put|bob|5\r", "put|kim|1\r", "delete|kim\r", "delete|gus\r",
+    "delete|nobody\r", "absent|kim\r",
+  ])
+  expect output("db batch", input) == ""
+}
+
+test "a batch's conditions are judged before its writes, and a key's last write wins"
+    with scenarios {
+  with_accounts(() => {
+    transfer()
+    expect output("db scan") == tabbed([
+      "ann|70",
+      "bob|5",
+      "cat|100",
+      "dan|100",
+      "eve|100",
+      "fay|100",
+      "hal|100",
+      "ivy|100",
+      "jon|130",
+      "memo|",
+      `two words|a\tb\nc`,
+    ])
+    expect output("db pending") == "nothing is unfinished\n"
+  })
+}
+
+test "a refused batch changes nothing, and prints the lines to retry with" with scenarios {
+  with_accounts(() => {
+    before = output("db scan")
+    input = tabbed([
+      "put|cat|0",
+      "expect|ann|100",
+      "expect|jon|99",
+      "absent|memo",
+      "put|zed|",
+      "expect|zed|",
+      "delete|dan",
+      "expect|two words|abc",
+    ])
+    stdout = tabbed(["expect|jon|100", "expect|memo|", "absent|zed", `expect|two words|a\tb\nc`])
+    expect run_command("db batch", input: input) == CommandResult { exit_code: 1, stdout }
+    expect output("db batch", stdout) + output("db batch", "") == ""
+    expect output("db scan") == before
+  })
+}
+
+test "any condition's line is read back as that condition" (condition: batch.Condition) {
+  var read_back = Batch {}
+  fields = rows.fields(condition.line().trim_suffix("\n")) else panic("it has no bad escape")
+  expect read_back.add(fields) == fields.size and read_back == Batch { conditions: [condition] }
+}
+
+test "a bad line stops a batch before anything is written" with scenarios {
+  line = each(
+    "put|fay",
+    "put|a|b|c",
+    "delete",
+    "delete|a|b",
+    "absent|a|",
+    "expect|a",
+    "get|a",
+    "put a b",
+    `put|a|\x`,
+    "delete|a|delete|b",
+  )
+  with_store("", () => {
+    expect run_command("db batch", input: tabbed(["put|eve|0", "", line]))
+      == refusal(2, "line 3: expected {batch_lines}")
+    expect output("db scan") == ""
+  })
+}
+
 test "a store has to be created first, and only once" with scenarios {
   with_store("a", () => {
     expect run_command("other put a b") == refusal(2, "other/: no such file or folder")
@@ -321,6 +409,27 @@ test "two commands at once act as if one ran after the other" with scenarios {
 test "whatever fails, a write happens completely or not at all" with scenarios {
   sample = each(Sample.put, Sample.delete)
   with_full_store(() => check_all_or_nothing(sample.arguments, reads: ["db scan"], ignored_files: [
+    "db/log", "db/pages",
+  ]))
+}
+
+test "of two batch commands that expect the same value and change it, only one commits"
+    with scenarios {
+  with_store(
+    "a b",
+    () => check_concurrent(
+      "db batch",
+      "db batch",
+      reads: ["db scan"],
+      first_input: tabbed(["expect|a|a", "put|a|1", "put|b|1"]),
+      second_input: tabbed(["expect|a|a", "put|a|2", "put|c|2"]),
+    ),
+  )
+}
+
+test "whatever fails, a batch happens completely or not at all" with scenarios {
+  input = tabbed(["expect|c|c", "delete|a", "put|k|k", "put|l|l"])
+  with_full_store(() => check_all_or_nothing("db batch", input, reads: ["db scan"], ignored_files: [
     "db/log", "db/pages",
   ]))
 }

@@ -8,6 +8,13 @@ pub fn parse(line: Str) -> (Text, Text)? {
   (try unescape(key), try unescape(value))
 }
 
+// Reads a line that has any number of fields.
+pub fn fields(line: Str) -> List<Text>? {
+  var all = List<Text>()
+  for field in line.split('\t') { all.push(try unescape(field)) }
+  all
+}
+
 const special = ascii_set("\\\t\n\r")
 
 pub fn escape(text: Str) -> Text {
