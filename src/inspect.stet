@@ -1,6 +1,7 @@
 // The commands that look at the whole tree, and the one that completes what they list.
 import ./store { Store }
 import ./wording
+import ./worker { Request }
 
 pub fn check(opened: Store) {
   Console.print("ok: {wording.of_survey(opened.survey(), opened.tree.meta)}")
@@ -29,7 +30,13 @@ pub fn finish(edit opened: Store) {
     if unfinished.is_empty() { return }
 
     for work in unfinished {
-      opened.perform(:tidy(work.key), event => {
+      request: Request = if work.task is :deliver(_, last) {
+        :sweep(work.key, last)
+      } else {
+        :tidy(work.key)
+      }
+
+      opened.perform(request, event => {
         if event is :changed(step) { Console.print(wording.of_step(step)) }
       })
     }

@@ -293,6 +293,7 @@ test "pending lists what a killed worker left, and finish completes it" with sce
 
 const split_example: Str = embed "../examples/split.txt"
 const removal_example: Str = embed "../examples/removal.txt"
+const batch_example: Str = embed "../examples/batch.txt"
 
 test "the example of a split" with scenarios {
   with_store("", () => {
@@ -344,9 +345,84 @@ test "the example of a removal" with scenarios {
   })
 }
 
+test "the example of a batch" with scenarios {
+  with_store("", () => {
+    expect output("db run", batch_example).lines() == [
+      "ann commits a batch",
+      "ann is killed",
+      "bob is refused at a",
+      "finds b = 1",
+      "batch: 2 writes from a to b, still to be delivered",
+      "cat splits page 0, making page 1",
+      "cat posts page 1 to a new root, page 2",
+      "cat delivers batched writes to page 0",
+      "cat delivers batched writes to page 0",
+      "cat commits b = 7 in page 0",
+      "nothing is unfinished",
+      "finds a = 4",
+    ]
+  })
+}
+
+test "a script's batch is silent unless it's refused, and any word can be a key" with scenarios {
+  with_accounts(() => {
+    transfer()
+    lines = """
+      start w batch put ann 0 put zed 70
+      kill w
+      get ann
+      get zed
+      batch expect ann 70 put ann 60 put ivy 110
+      batch expect cat 100 expect ann 70 absent jon put ann 50 put hal 120
+      batch absent put put put delete
+      batch absent 'two words' delete put
+      get ann
+      get ivy
+      get hal
+      get put
+      """
+    expect output("db run", lines).lines() == [
+      "w is killed",
+      "finds ann = 70",
+      "finds no zed",
+      "is refused at ann",
+      "is refused at 'two words'",
+      "finds ann = 60",
+      "finds ivy = 110",
+      "finds hal = 100",
+      "finds put = delete",
+    ]
+    expect output("db batch", tabbed([
+      "expect|ann|60", "expect|put|delete", "absent|gus", "absent|",
+    ])) == ""
+    expect output("db run", "batch\nstart w batch\nfinish w") == "w commits a batch\n"
+  })
+}
+
+test "finish delivers all of a killed batch, and removes the pages that it empties" with scenarios {
+  with_store("a b c d e f g", () => {
+    puts = List.filled_by(30, number => "put x{number} 1").join(" ")
+    _ = output("db run", "start w batch delete c delete d {puts}\nuntil w batch")
+    before = output("db scan")
+    expect before.lines().size == 35 and output("db check").starts_with("ok: 35 keys")
+    expect output("db pending") == "batch: 32 writes from c to x9, still to be delivered\n"
+
+    expect output("db finish").contains("unlinks page 1")
+    expect output("db pending") == "nothing is unfinished\n" and output("db scan") == before
+  })
+}
+
 test "a line that can't be read stops a script before it begins" with scenarios {
   with_store("", () => {
-    line = each("put a", "step ann 0", "until ann lunch", "start ann", "get 'a")
+    line = each(
+      "put a",
+      "step ann 0",
+      "until ann lunch",
+      "start ann",
+      "get 'a",
+      "batch put a",
+      "start ann batch absent a get b",
+    )
     expect run_command("db run", input: "put a 1\n{line}\n")
       == refusal(2, "line 2: this isn't an instruction")
     expect output("db scan") == ""

@@ -1,5 +1,6 @@
 // Scripts that interleave named workers by hand. README.md describes their lines.
 import shlex
+import ./batch { Batch }
 import ./crew { WorkerId }
 import ./inspect
 import ./store { Store }
@@ -81,8 +82,15 @@ fn parse_request(words: [Text]) -> Request? {
     ["scan"] => :scan("", none)
     ["scan", from] => :scan(from, none)
     ["scan", from, before] => :scan(from, before)
+    ["batch", ..] => :batch(try parse_batch(words[1..]))
     else => none
   }
+}
+
+fn parse_batch(words: [Text]) -> Batch? {
+  var wanted = Batch {}, at = 0
+  while at < words.size { at += try wanted.add(words[at..]) }
+  wanted
 }
 
 pub fn run(edit opened: Store, lines: [Line]) {
@@ -98,6 +106,9 @@ pub fn run(edit opened: Store, lines: [Line]) {
 
 fn follow(edit opened: Store, edit under_way: Map<Text, WorkerId>, instruction: Instruction) {
   match instruction {
+    :perform(:batch(wanted)) => if opened.run_batch(wanted) is some(corrections) {
+      Console.print(wording.of_event(:refused(corrections)))
+    }
     :perform(request) => opened.perform(request, event => {
       if event is :found(_, _) | :scanned(_) { Console.print(wording.of_event(event)) }
     })
