@@ -445,7 +445,8 @@ test "stress leaves unfinished work, which later runs and finish complete" with 
     arguments = "db stress --seed {seed} --requests 800 --keys 50 --kill 8 --audit"
     for _ in 0..2 {
       report = output(arguments).lines().map(line => Text(line))
-      expect report[0].starts_with("workers: 800 started") and report[3].starts_with("ok: ")
+      expect report[0].starts_with("workers: 800 started") and report[4].starts_with("ok: ")
+      expect report[3].starts_with("batches: ") and not report[3].contains(" 0 ")
       expect not report[1].contains(" 0 of them") and not report[2].contains(" 0 of them")
     }
 

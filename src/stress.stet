@@ -2,6 +2,7 @@
 import cli
 import random
 import sorted { SortedMap }
+import ./batch { Batch, Condition, Write }
 import ./crew { WorkerId }
 import ./inspect
 import ./page { PageId }
@@ -64,6 +65,8 @@ type Trial {
   started: Int = 0,
   steps: Int = 0,
   killed: Int = 0,
+  batches_committed: Int = 0,
+  batches_refused: Int = 0,
   splits: Tally = Tally {},
   removals: Tally = Tally {},
 }
@@ -83,6 +86,7 @@ pub fn run(edit opened: Store, options: Options) {
   Console.print("workers: {trial.started} started, {trial.killed} killed, {trial.steps} steps")
   Console.print("splits: {trial.splits.summary()}")
   Console.print("removals: {trial.removals.summary()}")
+  Console.print("batches: {trial.batches_committed} committed, {trial.batches_refused} refused")
   inspect.check(opened)
   inspect.pending(opened)
 }
@@ -114,13 +118,41 @@ fn Trial.next_request(edit self) -> Request {
   is_sweeping = @started / @options.keys % 4 >= 2
   index = if is_sweeping { @started % @options.keys } else { @rng.below(@options.keys) }
   key = @key(index)
-  match @rng.below(20) {
+  match @rng.below(23) {
     0 | 1 => :get(key)
     2 => :scan(key, @key(min(index, @options.keys - 20) + 19))
     3 => if is_sweeping { :put(key, "v{@started}") } else { :delete(key) }
+    4..=6 => :batch(@next_batch(index, is_sweeping))
     else => if is_sweeping { :delete(key) } else { :put(key, "v{@started}") }
   }
 }
+
+// Its conditions are mostly true as it starts, and other workers may then make them false.
+fn Trial.next_batch(edit self, index: Int, is_sweeping: Bool) -> Batch {
+  var drawn = Batch {}
+  for at in 0..@rng.below(10) {
+    is_delete = (@rng.below(8) == 0) != is_sweeping
+    drawn.writes.push(Write {
+      key: @key_near(index),
+      value: if is_delete { none } else { "v{@started}.{at}" },
+    })
+  }
+
+  for _ in 0..@rng.below(3) {
+    key = @key_near(index)
+    value: Text? = match @rng.below(10) {
+      0 => none
+      1 => ""
+      else => @referee.committed.get(key)
+    }
+
+    drawn.conditions.push(Condition { key, value })
+  }
+
+  drawn
+}
+
+fn Trial.key_near(edit self, index: Int) -> Text { @key(index - @rng.below(min(index + 1, 12))) }
 
 fn Trial.key(self, index: Int) -> Text { "k" + index.zero_pad("{@options.keys - 1}".size) }
 
@@ -145,13 +177,15 @@ fn Trial.take_turn(edit self, edit opened: Store) {
 
 fn Trial.count(edit self, event: Event, runner: Runner) {
   @steps += 1
+  if event is :refused(_) { @batches_refused += 1 }
   :changed(step) = event else return
   match step {
     :split(_, right) => @splits.begin(right, runner)
     :post(_, _, right) | :grow(_, _, right) => @splits.complete(right, runner)
     :detach(_, _, right) => @removals.begin(right, runner)
     :unlink(_, right) => @removals.complete(right, runner)
-    :put(_, _, _) | :delete(_, _) | :shrink(_, _) | :commit(_) | :deliver(_, _) => {}
+    :commit(_) => @batches_committed += 1
+    :put(_, _, _) | :delete(_, _) | :shrink(_, _) | :deliver(_, _) => {}
   }
 }
 
