@@ -39,8 +39,8 @@
   committed its write or its batch.
 - `load` doesn't sort its rows or sync each step. If it's cut off, some of its first rows are there.
   It holds its input in memory, and a bad row stops it before anything is written.
-- A batch that's run to its end, by `batch` or without `start`, syncs its commit at once, and its
-  later steps together before it ends.
+- A batch's commit is synced at once. Its later steps change no key, and several may share a sync,
+  which comes before any of them is reported. For the exceptions below, those count as one step.
 - A batch is held in memory, and while it's judged, so is every page that its conditions lead to.
 - A refused `batch` prints a line for each failed condition, even a repeated one, and nothing on
   standard error.

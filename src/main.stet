@@ -19,7 +19,7 @@ import ./worker { Request }
 claim never uses tree.Tree.apply except [worker.Worker.step, store.Store.replay]
 claim never uses worker.Worker.step except [crew.Crew.step]
 
-// Every other command syncs a step before it reports it or ends.
+// Every other command syncs a step before it reports it.
 claim never uses store.Store.put_unsynced except [load]
 
 // Keeps keys and values in a B-link tree, in the folder DIR.

@@ -399,6 +399,24 @@ test "a script's batch is silent unless it's refused, and any word can be a key"
   })
 }
 
+test "a batch can be paused between any of its later steps" with scenarios {
+  with_store("a b c", () => {
+    lines = "start w batch put d 1 put e 1\nstep w 2\npending\nuntil w split\npending\nuntil w deliver\nfinish w"
+    expect output("db run", lines).lines() == [
+      "w commits a batch",
+      "w delivers batched writes to page 0",
+      "batch: 1 write from e to e, still to be delivered",
+      "w splits page 0, making page 1",
+      "split: page 1 left page 0 at c, and isn't posted yet",
+      "batch: 1 write from e to e, still to be delivered",
+      "w posts page 1 to a new root, page 2",
+      "w moves sideways from page 0 to page 1",
+      "w delivers batched writes to page 1",
+      "w has nothing more to do",
+    ]
+  })
+}
+
 test "finish delivers all of a killed batch, and removes the pages that it empties" with scenarios {
   with_store("a b c d e f g", () => {
     puts = List.filled_by(30, number => "put x{number} 1").join(" ")

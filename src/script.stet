@@ -106,11 +106,10 @@ pub fn run(edit opened: Store, lines: [Line]) {
 
 fn follow(edit opened: Store, edit under_way: Map<Text, WorkerId>, instruction: Instruction) {
   match instruction {
-    :perform(:batch(wanted)) => if opened.run_batch(wanted) is some(corrections) {
-      Console.print(wording.of_event(:refused(corrections)))
-    }
     :perform(request) => opened.perform(request, event => {
-      if event is :found(_, _) | :scanned(_) { Console.print(wording.of_event(event)) }
+      if event is :found(_, _) | :scanned(_) | :refused(_) {
+        Console.print(wording.of_event(event))
+      }
     })
     :start(name, request) => {
       if under_way.has(name) { fail Problem.name_in_use }
@@ -132,17 +131,19 @@ fn follow(edit opened: Store, edit under_way: Map<Text, WorkerId>, instruction: 
 }
 
 fn advance(edit opened: Store, name: Str, id: WorkerId, pause: Pause) {
-  var steps = 0
-  while opened.crew.workers.has(id) {
-    event = opened.step(id)
-    steps += 1
-    Console.print("{name} {wording.of_event(event)}")
-    is_due = match pause {
-      :after_steps(count) => steps == count
-      :after_change(kind) => event is :changed(step) and kind_of(step) == kind
-      :at_end => false
-    }
+  var steps = 0, is_due = false
+  while opened.crew.workers.has(id) and not is_due {
+    events = opened.stride(id, event => {
+      steps += 1
+      is_due = match pause {
+        :after_steps(count) => steps == count
+        :after_change(kind) => event is :changed(step) and kind_of(step) == kind
+        :at_end => false
+      }
 
-    if is_due { return }
+      is_due
+    })
+
+    for event in events { Console.print("{name} {wording.of_event(event)}") }
   }
 }

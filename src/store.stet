@@ -18,6 +18,9 @@ import ./worker { Event, Request }
 // largest page that was read doesn't count, or one that's over the budget would go at every step.
 const default_budget = 64 << 20
 
+// How many of a sweep's steps share a sync. Their events are held until then.
+const stride_steps = 4096
+
 // `locations` is indexed by page, and is empty until the first page is saved.
 data Checkpoint { meta: Meta, locations: List<Location> }
 
@@ -127,6 +130,27 @@ pub fn Store.step(edit self, id: WorkerId) -> Event {
   event
 }
 
+// The same, except that a sweep goes on for many steps, or until `is_last` says so. Those change no
+// key, and with a sync for each, a batch on small pages would be slower than its writes are singly.
+pub fn Store.stride(edit self, id: WorkerId, is_last: fn(Event) -> Bool) -> List<Event> {
+  claim if succeeds { @unsynced.is_empty() }
+
+  if @crew.workers[id].request is not :sweep(_, _) {
+    event = @step(id)
+    _ = is_last(event)
+    return [event]
+  }
+
+  var events = List<Event>()
+  while @crew.workers.has(id) and events.size < stride_steps {
+    events.push(@step_unsynced(id))
+    if is_last(events[events.size - 1]) { break }
+  }
+
+  @sync()
+  events
+}
+
 // Runs a request to its end, and passes on each of its events.
 pub fn Store.perform<E>(
   edit self,
@@ -134,7 +158,9 @@ pub fn Store.perform<E>(
   observe: fn(Event) fails E | io.Error | Damaged,
 ) {
   id = @start(request)
-  while @crew.workers.has(id) { observe(@step(id)) }
+  while @crew.workers.has(id) {
+    for event in @stride(id, _ => false) { observe(event) }
+  }
 }
 
 pub fn Store.get(edit self, key: Str) -> Text? {
@@ -143,23 +169,11 @@ pub fn Store.get(edit self, key: Str) -> Text? {
   answer
 }
 
-// Runs a batch to its end. If it's refused, returns the conditions that would have held in place of
-// the false ones. The steps after its commit change no key and aren't reported, so they share a
-// sync.
+// Returns the conditions that would have held in place of the false ones, if it's refused.
 pub fn Store.run_batch(edit self, take wanted: Batch) -> List<Condition>? {
-  claim if succeeds and result is none { log.Writer.add returned _ }
-  claim if succeeds { @unsynced.is_empty() }
-
-  id = @start(:batch(wanted))
-  loop {
-    event = @step(id)
-    if event is :refused(corrections) { return corrections }
-    if event is :changed(:commit(_)) { break }
-  }
-
-  while @crew.workers.has(id) { _ = @step_unsynced(id) }
-  @sync()
-  none
+  var refusal: List<Condition>? = none
+  @perform(:batch(wanted), event => if event is :refused(corrections) { refusal = corrections })
+  refusal
 }
 
 // For loading many keys. The key is only durable after the next `step` or `close`.

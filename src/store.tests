@@ -456,7 +456,10 @@ fn run_batches(edit done: Int, budget: Size, is_stepped: Bool) {
   var store = Store.open("db", :read_write, budget)
   for request in batch_plan[done..] {
     if is_stepped {
-      store.perform(request, event => if event is :changed(:commit(_)) | :refused(_) { done += 1 })
+      id = store.start(request)
+      while store.crew.workers.has(id) {
+        if store.step(id) is :changed(:commit(_)) | :refused(_) { done += 1 }
+      }
     } else if request is :batch(wanted) {
       _ = store.run_batch(wanted)
       done += 1
@@ -516,6 +519,17 @@ test "a batch that has just committed outlasts a power cut, and never undoes a l
   reopened.perform(:sweep("a", "z"), _ => {})
   expect reopened.unfinished() == [] and reopened.survey().keys == 8
   expect reopened.get("b") == "new" and reopened.get("y") == "later"
+}
+
+test "a batch's later steps share a sync, which comes before they're reported" {
+  var store = store_with("")
+  id = store.start(batch_of("", "a b c d e f g h i j k l"))
+  expect store.stride(id, _ => false) is [:changed(:commit(_))]
+  expect changes(store.stride(id, _ => false)).size > 10
+  expect log.parse(io.read("db/log")).records.size == 2
+  _ = take store
+  Disk.restart(each(0..3))
+  expect Store.open("db", :read_only).unfinished() == []
 }
 
 test "closing a store leaves no commit to replay" {
