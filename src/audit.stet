@@ -146,7 +146,7 @@ fn Walk.note(edit self, left: (PageId, Page)?, id: PageId, here: Page) {
   if id == @meta.root and not here.is_leaf() and here.is_empty() { @add(:remove(id), here) }
   @survey.pages += 1
   if here.is_leaf() and @meta.backlog.waits_for(here) {
-    @survey.keys += @meta.backlog.up_to_date(here).entries.size
+    @survey.keys += @meta.backlog.up_to_date(here, here.low, none).entries.size
   } else if here.is_leaf() {
     @survey.keys += here.entries.size
   } else {

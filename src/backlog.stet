@@ -81,9 +81,11 @@ pub fn Backlog.waits_for(self, leaf: Page) -> Bool {
   @within(leaf.low, leaf.right?.limit).first() is not none
 }
 
-// Returns the leaf as reads see it. That may have more keys than a page in the tree can.
-pub fn Backlog.up_to_date(self, take leaf: Page) -> Page {
-  @write_to(edit leaf, Range { from: leaf.low, before: leaf.right?.limit })
+// Returns the leaf as a scan from one of its keys sees it. That may have more keys than a page in
+// the tree can.
+pub fn Backlog.up_to_date(self, take leaf: Page, from: Str, before: Text?) -> Page {
+  ends_here = before is some(limit) and leaf.sideways(limit) is none
+  @write_to(edit leaf, Range { from, before: if ends_here { before } else { leaf.right?.limit } })
   leaf
 }
 

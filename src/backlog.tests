@@ -20,14 +20,15 @@ test "a key's last waiting write hides what its leaf has" {
   leaf = leaf_with("a b e")
   expect ["a", "b", "c", "d", "e", "f"].map(key => backlog.value(leaf, key) else "-")
     == ["new", "-", "new", "-", "old", "-"]
-  expect backlog.up_to_date(leaf).keys() == "a c e"
+  expect backlog.up_to_date(leaf, "", none).keys() == "a c e"
 }
 
 test "a leaf only gets the writes in its own range" {
   var left = leaf_with("a b d e")
   right = left.split(1)
-  expect waiting("c -d f").up_to_date(left).keys() == "a b c"
-  expect waiting("c -d f").up_to_date(right).keys() == "e f"
+  expect waiting("c -d f").up_to_date(left, "", "z").keys() == "a b c"
+  expect waiting("c -d f").up_to_date(right, "d", none).keys() == "e f"
+  expect waiting("-a aa c").up_to_date(left, "aa", "c").keys() == "a aa b"
   expect not waiting("d").waits_for(left) and not waiting("c").waits_for(right)
 }
 
@@ -54,8 +55,10 @@ test "a delivery makes progress, fits its leaf and changes no answer" (
     return
   }
 
-  (seen, size) = (backlog.up_to_date(leaf), backlog.size())
+  (seen, size) = (backlog.up_to_date(leaf, "", none), backlog.size())
   backlog.write_to(edit leaf, range)
   backlog.remove(range)
-  expect leaf.entries.size <= 4 and backlog.size() < size and backlog.up_to_date(leaf) == seen
+  expect leaf.entries.size <= 4
+    and backlog.size() < size
+    and backlog.up_to_date(leaf, "", none) == seen
 }

@@ -218,7 +218,7 @@ fn View.next_event(self, request: Request, place: Place) -> Event {
   match request {
     :get(_) => :found(key, waiting.value(here, key))
     :scan(_, before) if waiting.waits_for(here) =>
-      :scanned(read_chunk(waiting.up_to_date(here), key, before))
+      :scanned(read_chunk(waiting.up_to_date(here, key, before), key, before))
     :scan(_, before) => :scanned(read_chunk(here, key, before))
     :put(_, _) if @tree.is_full(here) and here.find(key) is none => @split(id)
     :put(_, value) => :changed(:put(id, key, value))
