@@ -27,3 +27,12 @@ test "$("$PROGRAM" db pending)" = "nothing is unfinished"
 { printf 'a\t'; head -c 70000000 /dev/zero | tr '\0' x; echo; seq 1000 1999 | sed 's/.*/b&\t&/'; } > rows
 timeout 60 "$PROGRAM" wide load < rows
 "$PROGRAM" wide scan | cmp - rows
+
+# One batch changes a key in each twenty of the million, if all of those are as they were.
+awk -F '\t' '$1 ~ /[02468]1$/ { print "expect\t" $0 "\nput\t" $1 "\tnew" }' scanned > lines
+timeout 60 "$PROGRAM" db batch < lines
+test "$("$PROGRAM" db scan | grep -c 'new$')" = 50000
+code=0
+timeout 60 "$PROGRAM" db batch < lines > retry || code=$?
+test "$code" = 1
+test "$(grep -c '^expect.key.*new$' retry)" = 50000
