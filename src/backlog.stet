@@ -12,12 +12,24 @@ pub type Backlog { writes: SortedMap<Text, Text?> = SortedMap() }
 
 pub Backlog is Bytes { is_saved = true }
 
+pub Backlog is StandIn {
+  fn stand_in(self) -> List<Write> { @writes.iter().map((key, value) => Write { key, value }) }
+
+  fn from_stand_in(take saved: List<Write>) -> Backlog? {
+    var backlog = Backlog.new()
+    backlog.add(saved)
+    backlog
+  }
+}
+
 pub data Range { from: Text, before: Text? }
 
 pub spec fn Range.has(self, key: Str) -> Bool { is_within(key, @from, @before) }
 
 // The write that's waiting for a key.
 pub spec fn Backlog.get(self, key: Str) -> Write? {
+  opaque
+
   if @writes.get(key) is some(value) { Write { key, value } } else { none }
 }
 
@@ -34,11 +46,27 @@ pub spec fn Backlog.is_written(self, was: Page, range: Range, now: Page) -> Bool
   }
 }
 
-pub fn Backlog.new() -> Backlog { Backlog {} }
+pub fn Backlog.new() -> Backlog {
+  claim every key: Text { result.get(key) is none }
+
+  Backlog {}
+}
 
 pub fn Backlog.size(self) -> Size { @writes.size }
 
 fn Backlog.within(self, from: Str, before: Text?) -> Iter<Text, Text?> {
+  claim result.is_valid() and not result.is_reversed()
+  claim every entry in result.entries() {
+    is_within(entry.key, from, before)
+      and @get(entry.key) == Write { key: entry.key, value: entry.value }
+  }
+
+  claim every key: Text {
+    if is_within(key, from, before) and @get(key) is not none {
+      any entry in result.entries() { entry.key == key }
+    }
+  }
+
   rest = @writes.iter().at_least(from)
   if before is some(limit) { rest.less_than(limit) } else { rest }
 }
@@ -52,15 +80,46 @@ pub fn Backlog.last_key(self) -> Text? { @writes.last().map(entry => copy entry.
 
 // A write takes the place of any that's waiting for its key.
 pub fn Backlog.add(edit self, writes: [Write]) {
-  for write in writes { _ = @writes.put(write.key, write.value) }
+  claim every key: Text {
+    @get(key) == (last_write(writes, key) else (old self).get(key))
+  }
+
+  for at, write in writes {
+    invariant every key: Text {
+      @get(key) == (last_write(writes[..at], key) else (old self).get(key))
+    }
+
+    _ = @writes.put(write.key, write.value)
+  }
 }
 
 pub fn Backlog.remove(edit self, range: Range) {
-  for key in @within(range.from, range.before).map((key, _) => copy key) { _ = @writes.remove(key) }
+  claim every key: Text {
+    @get(key) == if range.has(key) { none } else { (old self).get(key) }
+  }
+
+  waiting = @within(range.from, range.before)
+  keys = waiting.map((key, _) => copy key)
+  prove keys.size == waiting.entries().size
+  prove every at in 0..keys.size { keys[at] == waiting.entries()[at].key }
+  prove every key: Text { keys.has(key) == (range.has(key) and @get(key) is not none) }
+  for at, key in keys {
+    invariant every other: Text {
+      @get(other) == if keys[..at].has(other) { none } else { (old self).get(other) }
+    }
+
+    _ = @writes.remove(key)
+  }
 }
 
 // Returns the key's latest value, given the leaf whose range has it.
 pub fn Backlog.value(self, leaf: Page, key: Str) -> Text? {
+  claim if result is some(value) {
+    @content(leaf, key) == :value(value)
+  } else {
+    @content(leaf, key) is none
+  }
+
   if @writes.get(key) is some(value) { return value }
 
   leaf.find(key).map(at => Text(leaf.value(at)))
@@ -68,7 +127,24 @@ pub fn Backlog.value(self, leaf: Page, key: Str) -> Text? {
 
 // Makes the writes that are waiting in this part of the leaf's range.
 pub fn Backlog.write_to(self, edit leaf: Page, range: Range) {
+  claim @is_written(old leaf, range, leaf)
+
   for entry in @within(range.from, range.before) {
+    invariant leaf.is_placed_as(old leaf) and leaf.state == old leaf.state
+    invariant every left in _rest.entries() {
+      range.has(left.key) and @get(left.key) == Write { key: left.key, value: left.value }
+    }
+
+    invariant every key: Text {
+      range.has(key) or leaf.content(key) == (old leaf).content(key)
+    }
+
+    invariant every key: Text {
+      not range.has(key)
+        or leaf.content(key) == @content(old leaf, key)
+        or any left in _rest.entries() { left.key == key }
+    }
+
     if entry.value is some(value) {
       leaf.put(Entry { key: entry.key, content: :value(value) })
     } else {
@@ -78,12 +154,21 @@ pub fn Backlog.write_to(self, edit leaf: Page, range: Range) {
 }
 
 pub fn Backlog.waits_for(self, leaf: Page) -> Bool {
+  claim result or every key: Text { not leaf.spans(key) or @get(key) is none }
+
   @within(leaf.low, leaf.right?.limit).first() is not none
 }
 
 // Returns the leaf as a scan from one of its keys sees it. That may have more keys than a page in
 // the tree can.
 pub fn Backlog.up_to_date(self, take leaf: Page, from: Str, before: Text?) -> Page {
+  claim result.is_placed_as(old leaf)
+  claim every key: Text {
+    if is_within(key, from, before) and (old leaf).spans(key) {
+      result.content(key) == @content(old leaf, key)
+    }
+  }
+
   ends_here = before is some(limit) and leaf.sideways(limit) is none
   @write_to(edit leaf, Range { from, before: if ends_here { before } else { leaf.right?.limit } })
   leaf
@@ -93,6 +178,10 @@ pub fn Backlog.up_to_date(self, take leaf: Page, from: Str, before: Text?) -> Pa
 // It takes those nearest to the key, so a few splits give that key a leaf with nothing waiting,
 // however large the batch was.
 pub fn Backlog.next_delivery(self, leaf: Page, key: Str, capacity: Int) -> Range? {
+  claim if leaf.spans(key) and result is some(range) {
+    every other: Text { not range.has(other) or leaf.spans(other) }
+  }
+
   above = @within(key, leaf.right?.limit)
   if above.first() is some(first) {
     stop = first_without_room(above, leaf, capacity)
@@ -107,6 +196,10 @@ pub fn Backlog.next_delivery(self, leaf: Page, key: Str, capacity: Int) -> Range
 }
 
 fn first_without_room(waiting: Iter<Text, Text?>, leaf: Page, capacity: Int) -> Text? {
+  claim if waiting.is_valid() and result is some(key) {
+    any entry in waiting.entries() { entry.key == key }
+  }
+
   var size = leaf.entries.size
   for entry in waiting {
     if entry.value is not none { size += 1 }

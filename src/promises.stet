@@ -1,4 +1,6 @@
-// The spec's three promises, as they apply to one step of a sound tree. Nothing here runs.
+// The spec's three promises and those about batches, as they apply to one step of a sound tree.
+// Nothing here runs.
+import ./batch { Batch, Condition, last_write }
 import ./conduct { is_within }
 import ./page { PageId }
 import ./sound { is_fair_step, is_held, is_leaf_for, is_sound }
@@ -7,17 +9,25 @@ import ./whole { Whole }
 import ./worker { Event, Place, Request, Worker }
 
 // Some page of the tree has this key with this value, whether or not a search would get there.
-pub spec fn holds(tree: Whole, key: Str, value: Str) -> Bool {
+spec fn is_in_leaf(tree: Whole, key: Str, value: Str) -> Bool {
   any id: PageId { tree.has(id) and tree.page(id).content(key) == :value(value) }
 }
 
-// A put or a delete changes its own key, and no step changes any other.
+// The key's latest value is this one. A write in the backlog is newer than any page.
+pub spec fn holds(tree: Whole, key: Str, value: Str) -> Bool {
+  write = tree.meta.backlog.get(key) else return is_in_leaf(tree, key, value)
+  write.value == value
+}
+
+// A put or a delete changes its own key, a batch's commit changes all of its keys, and no step
+// changes any other.
 pub spec fn keeps_keys(was: Whole, step: Step, now: Whole) -> Bool {
   every key: Text {
     every value: Text {
       holds(now, key, value) == match step {
         :put(_, written, latest) if key == written => value == latest
         :delete(_, deleted) if key == deleted => false
+        :commit(writes) if last_write(writes, key) is some(write) => write.value == value
         else => holds(was, key, value)
       }
     }
@@ -29,15 +39,76 @@ pub proof fn no_key_is_lost(was: Whole, step: Step, now: Whole) {
   claim keeps_keys(was, step, now)
 }
 
-// The leaf whose range has a key speaks for the whole tree.
+// The backlog and the leaf whose range has a key speak for the whole tree.
 pub proof fn one_leaf_decides(tree: Whole, leaf: PageId) {
   require is_sound(tree)
   claim every key: Text {
     every value: Text {
       if is_leaf_for(tree, leaf, key) {
-        holds(tree, key, value) == (tree.page(leaf).content(key) == :value(value))
+        holds(tree, key, value)
+          == (tree.meta.backlog.content(tree.page(leaf), key) == :value(value))
       }
     }
+  }
+}
+
+pub spec fn is_true(tree: Whole, condition: Condition) -> Bool {
+  every value: Text {
+    holds(tree, condition.key, value) == (condition.value == value)
+  }
+}
+
+// The first is true, and shows that the second is false.
+pub spec fn corrects(tree: Whole, correction: Condition, condition: Condition) -> Bool {
+  is_true(tree, correction)
+    and correction.key == condition.key
+    and correction.value != condition.value
+}
+
+// A batch commits its own writes if all its conditions are true. If not it's refused, with a
+// correction for each false condition and for no other.
+pub spec fn is_verdict(tree: Whole, wanted: Batch, event: Event) -> Bool {
+  match event {
+    :changed(:commit(writes)) => writes == wanted.writes
+      and every condition in wanted.conditions { is_true(tree, condition) }
+    :refused(corrections) =>
+      corrections.size > 0 and are_corrections(tree, corrections, wanted.conditions)
+    else => false
+  }
+}
+
+pub spec fn are_corrections(
+  tree: Whole,
+  corrections: [Condition],
+  conditions: [Condition],
+) -> Bool {
+  (every correction in corrections {
+    any condition in conditions { corrects(tree, correction, condition) }
+  })
+    and every condition in conditions {
+      is_true(tree, condition)
+        or any correction in corrections { corrects(tree, correction, condition) }
+    }
+}
+
+// No update is lost: once a batch has changed a key, one that expects what it had can't commit.
+pub proof fn only_one_commits(
+  was: Whole,
+  first: Batch,
+  now: Whole,
+  second: Batch,
+  shared: Condition,
+) {
+  require is_verdict(was, first, :changed(:commit(first.writes)))
+  require keeps_keys(was, :commit(first.writes), now)
+  require first.conditions.has(shared), second.conditions.has(shared)
+  require last_write(first.writes, shared.key) is some(write) and write.value != shared.value
+  claim not is_verdict(now, second, :changed(:commit(second.writes)))
+
+  if shared.value is some(value) {
+    prove not holds(now, shared.key, value)
+  } else if last_write(first.writes, shared.key) is some(write) and write.value is some(value) {
+    prove holds(now, shared.key, value)
   }
 }
 
@@ -57,6 +128,8 @@ pub spec fn is_faithful(tree: Whole, request: Request, event: Event) -> Bool {
       }
     :changed(:put(_, key, value)) => request == :put(key, value)
     :changed(:delete(_, key)) => request == :delete(key)
+    :changed(:commit(_)) | :refused(_) =>
+      request is :batch(wanted) and is_verdict(tree, wanted, event)
     :changed(_) => request.is_writer()
     else => true
   }

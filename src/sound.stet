@@ -164,7 +164,10 @@ pub proof fn stays_sound(was: Whole, step: Step, now: Whole) {
   claim is_sound(now)
 
   free_list_stays_sound(was, step, now)
-  if step is :put(_, _, _) | :delete(_, _) { write_is_sound(was, step, now) }
+  if step is :put(_, _, _) | :delete(_, _) | :commit(_) | :deliver(_, _) {
+    write_is_sound(was, step, now)
+  }
+
   if step is :split(left, right) { split_is_sound(was, left, right, now) }
   if step is :post(parent, left, right) { post_is_sound(was, parent, left, right, now) }
   if step is :grow(root, left, right) { grow_is_sound(was, root, left, right, now) }

@@ -1,9 +1,11 @@
 // One request on its way through the tree. It holds no lock, so between any two of its steps it can
 // be paused or killed, and others can change the pages that it's about to visit.
+import ./backlog { Backlog }
 import ./batch { Batch, Condition }
 import ./conduct { is_repair, is_upkeep }
 import ./page { Page, PageId }
 import ./progress
+import ./promises
 import ./sound { is_sound }
 import ./tree { Step, Tree }
 import ./whole { Whole }
@@ -217,9 +219,7 @@ fn View.next_event(self, request: Request, place: Place) -> Event {
 
   match request {
     :get(_) => :found(key, waiting.value(here, key))
-    :scan(_, before) if waiting.waits_for(here) =>
-      :scanned(read_chunk(waiting.up_to_date(here, key, before), key, before))
-    :scan(_, before) => :scanned(read_chunk(here, key, before))
+    :scan(_, before) => :scanned(read_chunk(here, waiting, key, before))
     :put(_, _) if @tree.is_full(here) and here.find(key) is none => @split(id)
     :put(_, value) => :changed(:put(id, key, value))
     :delete(_) if here.find(key) is none => :found(key, none)
@@ -232,8 +232,21 @@ fn View.next_event(self, request: Request, place: Place) -> Event {
 
 // All of the conditions are read in the step that commits, so nothing can change in between.
 fn judge(tree: Tree, wanted: Batch) -> Event {
+  claim if succeeds { result is :changed(:commit(_)) | :refused(_) }
+  claim every saved: List<Page> {
+    whole = tree.whole(saved)
+    if succeeds and is_sound(whole) { promises.is_verdict(whole, wanted, result) }
+  }
+
   var corrections = List<Condition>()
-  for condition in wanted.conditions {
+  for at, condition in wanted.conditions {
+    invariant every saved: List<Page> {
+      whole = tree.whole(saved)
+      if is_sound(whole) {
+        promises.are_corrections(whole, corrections, wanted.conditions[..at])
+      }
+    }
+
     value = look_up(tree, condition.key)
     if value != condition.value { corrections.push(Condition { key: condition.key, value }) }
   }
@@ -243,13 +256,45 @@ fn judge(tree: Tree, wanted: Batch) -> Event {
 
 // A whole search, with no pause.
 pub fn look_up(tree: Tree, key: Str) -> Text? {
+  claim every saved: List<Page> {
+    whole = tree.whole(saved)
+    if succeeds and is_sound(whole) { promises.is_true(whole, Condition { key, value: result }) }
+  }
+
+  leaf = leaf_for(tree, key)
+  prove every saved: List<Page> {
+    whole = tree.whole(saved)
+    if is_sound(whole) {
+      every value: Text {
+        promises.holds(whole, key, value)
+          == (whole.meta.backlog.content(whole.page(leaf), key) == :value(value))
+      }
+    }
+  } by {
+    if is_sound(tree.whole(saved)) { promises.one_leaf_decides(tree.whole(saved), leaf) }
+  }
+
+  tree.meta.backlog.value(tree.page(leaf), key)
+}
+
+fn leaf_for(tree: Tree, key: Str) -> PageId {
+  claim every saved: List<Page> {
+    whole = tree.whole(saved)
+    if succeeds and is_sound(whole) { sound.is_leaf_for(whole, result, key) }
+  }
+
   var id = tree.meta.root
   loop {
+    invariant every saved: List<Page> {
+      whole = tree.whole(saved)
+      if is_sound(whole) { whole.has(id) and whole.page(id).low <= key }
+    }
+
     here = tree.page(id)
     if here.sideways(key) is some(right) {
       id = right
     } else if here.is_leaf() {
-      return tree.meta.backlog.value(here, key)
+      return id
     } else {
       id = here.child_for(key)
     }
@@ -276,8 +321,22 @@ pub proof fn get_can_go_on(tree: Tree, saved: List<Page>, spare: PageId, place: 
 }
 
 // A scan remembers a key and not a position, so it doesn't matter if keys move while it's paused.
-fn read_chunk(leaf: Page, from: Str, before: Text?) -> Chunk {
-  claim conduct.is_chunk_of(leaf, from, before, result)
+fn read_chunk(leaf: Page, waiting: Backlog, from: Str, before: Text?) -> Chunk {
+  claim if leaf.spans(from) { conduct.is_chunk_of(leaf, waiting, from, before, result) }
+
+  if not waiting.waits_for(leaf) { return read_leaf(leaf, from, before) }
+
+  read_leaf(waiting.up_to_date(leaf, from, before), from, before)
+}
+
+fn read_leaf(leaf: Page, from: Str, before: Text?) -> Chunk {
+  claim conduct.is_cut_from(leaf, from, before, result)
+  claim every key: Text {
+    every value: Text {
+      result.rows.has((key, value))
+        == (conduct.is_within(key, from, result.before) and leaf.content(key) == :value(value))
+    }
+  }
 
   end = if before is some(limit) { leaf.position(limit) } else { leaf.entries.size }
   var rows = List<(Text, Text)>()

@@ -2,7 +2,8 @@
 part of sound
 
 proof fn write_is_sound(was: Whole, step: Step, now: Whole) {
-  require is_fair_step(was, step, now), step is :put(_, _, _) | :delete(_, _)
+  require is_fair_step(was, step, now),
+    step is :put(_, _, _) | :delete(_, _) | :commit(_) | :deliver(_, _)
   claim has_root(now)
   claim has_no_overlaps(now)
   claim has_sound_links(now)
