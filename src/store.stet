@@ -133,6 +133,11 @@ pub fn Store.step(edit self, id: WorkerId) -> Event {
 // The same, except that a sweep goes on for many steps, or until `is_last` says so. Those change no
 // key, and with a sync for each, a batch on small pages would be slower than its writes are singly.
 pub fn Store.stride(edit self, id: WorkerId, is_last: fn(Event) -> Bool) -> List<Event> {
+  // What it reports is in the log, or in a checkpoint that came in between.
+  claim if succeeds and any event in result { event is :changed(_) } {
+    log.Writer.add returned _ or log.restart returned _
+  }
+
   claim if succeeds { @unsynced.is_empty() }
 
   if @crew.workers[id].request is not :sweep(_, _) {
@@ -143,6 +148,10 @@ pub fn Store.stride(edit self, id: WorkerId, is_last: fn(Event) -> Bool) -> List
 
   var events = List<Event>()
   while @crew.workers.has(id) and events.size < stride_steps {
+    invariant not @unsynced.is_empty()
+      or log.restart returned _
+      or every event in events { event is not :changed(_) }
+
     events.push(@step_unsynced(id))
     if is_last(events[events.size - 1]) { break }
   }
