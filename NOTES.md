@@ -66,3 +66,5 @@
   exception to rule 6. Neither exception leaves part of a batch.
 - A store whose log begins with `blink 1` can be read, and the first command that writes makes it
   `blink 2`, which older builds refuse as damaged. Until then, a lost end of its log isn't noticed.
+- Stores from before batches open as they are. Once this build has written to one, older builds
+  refuse it as damaged.
