@@ -98,10 +98,7 @@ pub fn Backlog.remove(edit self, range: Range) {
     @get(key) == if range.has(key) { none } else { (old self).get(key) }
   }
 
-  waiting = @within(range.from, range.before)
-  keys = waiting.map((key, _) => copy key)
-  prove keys.size == waiting.entries().size
-  prove every at in 0..keys.size { keys[at] == waiting.entries()[at].key }
+  keys = @within(range.from, range.before).map((key, _) => copy key)
   prove every key: Text { keys.has(key) == (range.has(key) and @get(key) is not none) }
   for at, key in keys {
     invariant every other: Text {
@@ -130,7 +127,6 @@ pub fn Backlog.write_to(self, edit leaf: Page, range: Range) {
   claim @is_written(old leaf, range, leaf)
 
   for entry in @within(range.from, range.before) {
-    invariant leaf.is_placed_as(old leaf) and leaf.state == old leaf.state
     invariant every left in _rest.entries() {
       range.has(left.key) and @get(left.key) == Write { key: left.key, value: left.value }
     }

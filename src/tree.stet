@@ -217,6 +217,15 @@ pub fn Tree.apply(edit self, step: Step) {
   }
 
   @meta.step_count += 1
+
+  // Taking these apart makes for a much shorter search.
+  prove every saved: List<Page> {
+    @whole(saved).has_backlog_after((old self).whole(saved), step)
+  }
+
+  prove every saved: List<Page> {
+    step.overwrites_itself() or @whole(saved).has_pages_after((old self).whole(saved), step)
+  }
 }
 
 fn Tree.take_page(edit self, id: PageId) -> Page {

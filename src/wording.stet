@@ -61,7 +61,10 @@ pub fn of_unfinished(work: Unfinished) -> Text {
     :post(left, right) => "split: page {right} left page {left} at {key}, and isn't posted yet"
     :unlink(left, right) => "removal: page {right} is detached, but page {left} still links to it"
     :remove(empty) => "removal: page {empty} is empty, and can be removed"
-    :deliver(count, last) => "batch: {count.with_noun("write", "writes")} from {key} to {quoted(last)}, still to be delivered"
+    :deliver(count, last) => {
+      writes = count.with_noun("write", "writes")
+      "batch: {writes} from {key} to {quoted(last)}, still to be delivered"
+    }
   }
 }
 

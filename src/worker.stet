@@ -261,20 +261,7 @@ pub fn look_up(tree: Tree, key: Str) -> Text? {
     if succeeds and is_sound(whole) { promises.is_true(whole, Condition { key, value: result }) }
   }
 
-  leaf = leaf_for(tree, key)
-  prove every saved: List<Page> {
-    whole = tree.whole(saved)
-    if is_sound(whole) {
-      every value: Text {
-        promises.holds(whole, key, value)
-          == (whole.meta.backlog.content(whole.page(leaf), key) == :value(value))
-      }
-    }
-  } by {
-    if is_sound(tree.whole(saved)) { promises.one_leaf_decides(tree.whole(saved), leaf) }
-  }
-
-  tree.meta.backlog.value(tree.page(leaf), key)
+  tree.meta.backlog.value(tree.page(leaf_for(tree, key)), key)
 }
 
 fn leaf_for(tree: Tree, key: Str) -> PageId {
@@ -309,13 +296,16 @@ pub proof fn get_can_go_on(tree: Tree, saved: List<Page>, spare: PageId, place: 
 
   here = tree.whole(saved).page(place.page)
   prove tree.page(place.page) == here
-  prove here.find(key) returns _
+  prove here.find(key) returns _  // The search within a page can't panic.
   if tree.whole(saved).has(place.page) {
     prove every entry in here.entries { (entry.content is :value(_)) == here.is_leaf() } by {
       prove here.content(entry.key) == entry.content
     }
 
+    // A leaf's entry is a value.
     prove if here.is_leaf() and here.find(key) is some(at) { here.value(at) returns _ }
+
+    // A branch has a child for every key in its range.
     prove if not here.is_leaf() { here.child_for(key) returns _ }
   }
 }
