@@ -9,9 +9,11 @@
 - **When is a page full?** Taken as a number of keys, which is chosen when the store is created. So
   keys and values have no limit on their size. But a page is read and saved whole, so large values
   need a small `--page-keys`.
-- **Which later writer completes a killed batch?** Taken as any that comes to a leaf that the batch's
-  writes are waiting for, and for that leaf alone. So a put isn't held up by the rest of a large
-  batch. A later batch completes what's waiting between its own first and last keys.
+- **Where does a revived worker go on, if its page was reused while it was killed?** Taken as the
+  root, with its request as it stood. The ticket has it keep its place, but a killed worker holds no
+  page, and that number now belongs to other keys. Going there would break rules 1 and 3. The other
+  way is to read ahead in the script, and hold pages for a worker that will be revived. That would
+  make its `kill` a mere pause, and let a later line change what earlier ones print.
 
 ## Rules that must always hold
 1. Every key that I committed can be found between any two steps, with its latest value, and a key
@@ -25,6 +27,7 @@
    undoes a write that was committed later.
 8. A batch commits only if all its conditions are true at that step, and is refused only if one is
    false. Of two that expect the same value and each change it, only one commits.
+9. A worker commits its write or its batch at most once, however often it's killed and revived.
 
 ## Other rules
 - Keys and values are UTF-8 text, and may be empty. Other bytes are refused. Keys are ordered by
@@ -34,13 +37,15 @@
   empty lines.
 - Deleting a key that isn't there succeeds.
 - A put or a delete is committed at the step that changes its leaf, and a batch at one step before
-  any of its leaves change. A worker that's killed before that has written nothing, though it may
-  have done others' unfinished work or split a page. A command that fails or is killed may have
-  committed its write or its batch.
+  any of its leaves change. A worker that's killed before that writes nothing unless it's revived,
+  though it may have done others' unfinished work or split a page. A command that fails or is killed
+  may have committed its write or its batch.
 - `load` doesn't sort its rows or sync each step. If it's cut off, some of its first rows are there.
   It holds its input in memory, and a bad row stops it before anything is written.
 - A batch's commit is synced at once. Its later steps change no key, and several may share a sync,
   which comes before any of them is reported. For the exceptions below, those count as one step.
+- A later writer completes a killed batch for the leaf that it comes to, and no further. A later
+  batch completes what's waiting between its own first and last keys.
 - A batch is held in memory, and while it's judged, so is every page that its conditions lead to.
 - A refused `batch` prints a line for each failed condition, even a repeated one, and nothing on
   standard error.
@@ -49,6 +54,10 @@
   store may be ahead of what was printed, though never behind it.
 - A script with a line that can't be read doesn't begin. One that names the wrong worker stops there,
   and keeps what it did. Workers that are still paused at its end are killed.
+- `revive` names the wrong worker unless one was killed under that name earlier in the same script,
+  and none has been revived or started under it since. It takes no step, and changes no key.
+- A revived worker holds removed pages again, as if it had only been paused. If the branch that it
+  came down from was reused, it keeps its place, and goes back to the root if it needs a parent.
 - Searches and recovery never complete unfinished work. Only writers and `finish` do.
 - A paused scan sees each leaf as it is when the scan gets there, and not a snapshot of the tree.
 - A branch with one child counts as empty. An empty page stays, and isn't listed as unfinished, while
