@@ -1,5 +1,5 @@
-// The workers that are under way. All steps go through here, because whether a removed page may be
-// reused depends on every worker.
+// The workers that are under way, and the killed ones that may be revived. All steps go through
+// here, because whether a removed page may be reused depends on every worker that's under way.
 part proofs/crew
 
 import ./conduct
@@ -12,7 +12,16 @@ import ./worker { Event, Request, Worker }
 
 pub type WorkerId = Size
 
-pub type Crew { pub readonly workers: Map<WorkerId, Worker> = Map(), next_id: WorkerId = 0 }
+// A worker as it was killed, and how many pages had been made by then. It holds no page.
+type Killed { runner: Worker, pages_made: Size }
+
+pub type Crew {
+  pub readonly workers: Map<WorkerId, Worker> = Map(),
+  killed: Map<WorkerId, Killed> = Map(),
+  next_id: WorkerId = 0,
+  pages_made: Size = 0,
+  made_at: Map<PageId, Size> = Map(),  // `pages_made`, just after that number was last given out
+}
   claim every id: WorkerId { id < @next_id or not @workers.has(id) }
 
 // The tree is sound, and no worker is lost in it. Every step relies on this, and keeps it true.
@@ -116,11 +125,16 @@ pub fn Crew.step(edit self, id: WorkerId, edit tree: Tree) -> Event {
     step_is_safe(old self, (old tree).whole(saved), id, event, self, tree.whole(saved))
   }
 
-  if @workers[id].is_done { @kill(id) }
+  if event.new_page() is some(added) {
+    @pages_made += 1
+    @made_at[added] = @pages_made
+  }
+
+  if @workers[id].is_done { _ = @workers.swap_remove(id) }
   event
 }
 
-// Ends a worker wherever it is. Nothing is undone, and nothing is completed for it.
+// Stops a worker wherever it is. Nothing is undone, and nothing is completed for it.
 pub fn Crew.kill(edit self, id: WorkerId) {
   claim not @workers.has(id)
   claim every other: WorkerId {
@@ -131,8 +145,19 @@ pub fn Crew.kill(edit self, id: WorkerId) {
     if (old self).is_safe(tree) { @is_safe(tree) }
   }
 
-  _ = @workers.swap_remove(id)
+  runner = @workers.swap_remove(id) else return
+  @killed[id] = Killed { runner, pages_made: @pages_made }
 }
+
+// Makes a killed worker a paused one again. It keeps its place, unless that page has been reused.
+pub fn Crew.revive(edit self, id: WorkerId) {
+  var killed = @killed.swap_remove(id) else panic("only a killed worker is revived")
+  killed.runner.forget_pages(page => @made_at.get(page) is some(made) and made > killed.pages_made)
+  @workers[id] = take killed.runner
+}
+
+// Drops a killed worker that won't be revived.
+pub fn Crew.forget(edit self, id: WorkerId) { _ = @killed.swap_remove(id) }
 
 // Returns the step count from which on removed pages may still be landed on.
 pub fn Crew.horizon(self, tree: Tree) -> Size {

@@ -119,6 +119,8 @@ pub fn Store.start(edit self, take request: Request) -> WorkerId {
 
 pub fn Store.kill(edit self, id: WorkerId) { @crew.kill(id) }
 
+pub fn Store.forget(edit self, id: WorkerId) { @crew.forget(id) }
+
 // Lets a worker take one step, and returns once what it did is durable. After a failure, the step
 // may or may not have been saved, and the store has to be opened again.
 pub fn Store.step(edit self, id: WorkerId) -> Event {

@@ -162,6 +162,7 @@ fn Trial.take_turn(edit self, edit opened: Store) {
   runner = @runners[at]
   if @rng.below(100) < @options.kill {
     opened.kill(runner.id)
+    opened.forget(runner.id)
     @killed += 1
     if @options.trace { Console.print("w{runner.number} is killed") }
   } else {

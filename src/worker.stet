@@ -68,6 +68,17 @@ pub spec fn Worker.is_on_course(self, tree: Whole) -> Bool {
   conduct.is_on_course(tree, place, @request.key())
 }
 
+// Lets go of the pages that it remembers, if their numbers have since been given to others. With no
+// page it starts again from the root, and with no parent it does so once it needs one.
+pub fn Worker.forget_pages(edit self, is_reused: fn(PageId) -> Bool) {
+  place = @place else return
+  if is_reused(place.page) {
+    @place = none
+  } else if place.parent is some(parent) and is_reused(parent) {
+    @place = Place { ..place, parent: none }
+  }
+}
+
 // `horizon` is the earliest `since` of any worker, this one included.
 pub fn Worker.step(edit self, edit tree: Tree, horizon: Size) -> Event {
   require not @is_done
