@@ -15,6 +15,7 @@ pub type Instruction =
   | start(name: Text, Request)
   | advance(name: Text, Pause)
   | kill(name: Text)
+  | revive(name: Text)
   | pending
   | show
   | check
@@ -40,6 +41,7 @@ pub table Problem | message: Str {
   unreadable      | "this isn't an instruction"
   name_in_use     | "a worker of that name is still under way"
   no_such_worker  | "no worker of that name is under way"
+  not_killed      | "there's no killed worker of that name"
 }
 
 pub data Mistake { line_number: Int, problem: Problem }
@@ -67,6 +69,7 @@ fn parse_instruction(words: [Text]) -> Instruction? {
     ["until", name, kind] => :advance(name, :after_change(try StepKind.from_name(kind)))
     ["finish", name] => :advance(name, :at_end)
     ["kill", name] => :kill(name)
+    ["revive", name] => :revive(name)
     ["pending"] => :pending
     ["show"] => :show
     ["check"] => :check
@@ -94,9 +97,9 @@ fn parse_batch(words: [Text]) -> Batch? {
 }
 
 pub fn run(edit opened: Store, lines: [Line]) {
-  var under_way = Map<Text, WorkerId>()
+  var under_way = Map<Text, WorkerId>(), killed = Map<Text, WorkerId>()
   for line in lines {
-    follow(edit opened, edit under_way, line.instruction) catch Problem(problem) {
+    follow(edit opened, edit under_way, edit killed, line.instruction) catch Problem(problem) {
       fail Mistake { line_number: line.number, problem }
     }
   }
@@ -104,7 +107,12 @@ pub fn run(edit opened: Store, lines: [Line]) {
   for name in under_way.keys().sorted() { Console.print("{name} is killed as the script ends") }
 }
 
-fn follow(edit opened: Store, edit under_way: Map<Text, WorkerId>, instruction: Instruction) {
+fn follow(
+  edit opened: Store,
+  edit under_way: Map<Text, WorkerId>,
+  edit killed: Map<Text, WorkerId>,
+  instruction: Instruction,
+) {
   match instruction {
     :perform(request) => opened.perform(request, event => {
       if event is :found(_, _) | :scanned(_) | :refused(_) {
@@ -113,6 +121,7 @@ fn follow(edit opened: Store, edit under_way: Map<Text, WorkerId>, instruction: 
     })
     :start(name, request) => {
       if under_way.has(name) { fail Problem.name_in_use }
+      if killed.swap_remove(name) is some(id) { opened.forget(id) }
       under_way[name] = opened.start(request)
     }
     :advance(name, pause) => {
@@ -121,8 +130,16 @@ fn follow(edit opened: Store, edit under_way: Map<Text, WorkerId>, instruction: 
       if not opened.crew.workers.has(id) { _ = under_way.swap_remove(name) }
     }
     :kill(name) => {
-      opened.kill(under_way.swap_remove(name) else fail Problem.no_such_worker)
+      id = under_way.swap_remove(name) else fail Problem.no_such_worker
+      opened.kill(id)
+      killed[name] = id
       Console.print("{name} is killed")
+    }
+    :revive(name) => {
+      id = killed.swap_remove(name) else fail Problem.not_killed
+      opened.revive(id)
+      under_way[name] = id
+      Console.print("{name} is revived")
     }
     :pending => inspect.pending(opened)
     :show => inspect.show(opened)

@@ -119,6 +119,8 @@ pub fn Store.start(edit self, take request: Request) -> WorkerId {
 
 pub fn Store.kill(edit self, id: WorkerId) { @crew.kill(id) }
 
+pub fn Store.revive(edit self, id: WorkerId) { @crew.revive(id) }
+
 pub fn Store.forget(edit self, id: WorkerId) { @crew.forget(id) }
 
 // Lets a worker take one step, and returns once what it did is durable. After a failure, the step
