@@ -3,10 +3,18 @@ import ./page
 import ./batch { Batch, Write }
 import ./crew { WorkerId }
 import ./helpers { Bench, batch_of, bench_with }
-import ./worker { Request }
+import ./worker { Place, Request }
 
 // A tree whose every step is watched.
-data Game { bench: Bench, referee: Referee }
+data Game {
+  bench: Bench,
+  referee: Referee,
+  killed: Map<WorkerId, Comeback> = Map(),
+  has_committed: Set<WorkerId> = Set(),
+}
+
+// How a killed worker has to come back, if it's revived now.
+data Comeback { request: Request, place: Place? }
 
 fn game_with(keys: Str, deleted: Str = "") -> Game {
   var bench = bench_with(keys), committed = SortedMap<Text, Text>()
@@ -23,12 +31,41 @@ fn Game.step(edit self, id: WorkerId) {
   request = @bench.crew.workers[id].request
   event = @bench.step(id)
   @referee.observe_step(request, event, @bench.crew)
+  if event is :changed(:put(_, _, _) | :delete(_, _) | :commit(_)) {
+    expect not @has_committed.has(id)
+    @has_committed.add(id)
+  }
+
+  if event.new_page() is some(added) { @take_from_killed(added) }
   if event is :changed(_) {
     @referee.check_survey(@bench.survey())
     for key in @referee.committed.keys() {
       expect @bench.lookup(key) == @referee.committed.get(key)
     }
   }
+}
+
+fn Game.take_from_killed(edit self, reused: PageId) {
+  for id in @killed.keys() {
+    place = @killed[id].place else continue
+    if place.parent == reused { @killed[id].place = Place { ..place, parent: none } }
+    if place.page == reused { @killed[id].place = none }
+  }
+}
+
+fn Game.comeback(self, id: WorkerId) -> Comeback {
+  runner = @bench.crew.workers[id]
+  Comeback { request: runner.request, place: runner.place }
+}
+
+fn Game.kill(edit self, id: WorkerId) {
+  @killed[id] = @comeback(id)
+  @bench.crew.kill(id)
+}
+
+fn Game.revive(edit self, id: WorkerId) {
+  @bench.crew.revive(id)
+  expect @killed.swap_remove(id) == @comeback(id)
 }
 
 fn Game.fingerprint(self) -> Text {
@@ -45,9 +82,11 @@ fn Game.fingerprint(self) -> Text {
     text.add("{here.state} {here.right?.page else -1} {here.entries}")
   }
 
-  for id in @bench.crew.workers.keys().sorted() {
-    runner = @bench.crew.workers[id]
-    text.add("{id} {runner.request.key()} {runner.request is :tidy(_) | :sweep(_, _)}")
+  for id in (@bench.crew.workers.keys() + @killed.keys()).sorted() {
+    runner = @killed.get(id) else @comeback(id)
+    text.add(
+      "{id} {@killed.has(id)} {runner.request.key()} {runner.request is :tidy(_) | :sweep(_, _)}"
+    )
     if runner.place is some(place) {
       text.add("{place.page} {place.parent else -1} {place.since}")
     }
@@ -65,22 +104,31 @@ fn expect_to_end_alone(take bench: Bench, id: WorkerId) {
   expect not bench.crew.workers.has(id)
 }
 
-// Tries every order of the workers' steps, with any of them killed at any point.
+// Tries every order of the workers' steps, with any of them killed and revived at any points.
 fn explore(take start: Game, requests: [Request]) {
   for request in requests { _ = start.bench.crew.start(request) }
   var seen = Set<Text>(), waiting: List<Game> = [start]
   while waiting.pop() is some(game) {
+    var nexts = List<Game>()
     for id, _ in game.bench.crew.workers {
       expect_to_end_alone(game.bench, id)
       var stepped = copy game, killed = copy game
       stepped.step(id)
-      killed.bench.crew.kill(id)
-      for next in take [stepped, killed] {
-        fingerprint = next.fingerprint()
-        if not seen.has(fingerprint) {
-          seen.add(fingerprint)
-          waiting.push(next)
-        }
+      killed.kill(id)
+      nexts.append([stepped, killed])
+    }
+
+    for id, _ in game.killed {
+      var revived = copy game
+      revived.revive(id)
+      nexts.push(revived)
+    }
+
+    for next in take nexts {
+      fingerprint = next.fingerprint()
+      if not seen.has(fingerprint) {
+        seen.add(fingerprint)
+        waiting.push(next)
       }
     }
   }
@@ -126,7 +174,17 @@ test "every interleaving of two batches that expect the same value, and a put" {
   ])
 }
 
-test "many workers, some of them killed, keep every promise" (seed: u32) {
+fn Game.take_turn(edit self, edit rng: random.Rng) {
+  // The first worker seldom gets a turn, so much changes while it's paused.
+  ids = @bench.crew.workers.keys()
+  id = ids[max(rng.below(ids.size), rng.below(ids.size))]
+  if rng.below(30) == 0 { @kill(id) } else { @step(id) }
+
+  // Fewer are revived than killed, so some stay away for long enough to lose their pages.
+  if rng.below(60) == 0 and rng.choice(@killed.keys()) is some(woken) { @revive(woken) }
+}
+
+test "many workers, some of them killed and revived, keep every promise" (seed: u32) {
   var game = game_with(""), rng = random.new(seed)
   for turn in 0..1500 {
     if game.bench.crew.workers.size < 6 {
@@ -139,10 +197,7 @@ test "many workers, some of them killed, keep every promise" (seed: u32) {
       })
     }
 
-    // The first worker seldom gets a turn, so much changes while it's paused.
-    ids = game.bench.crew.workers.keys()
-    id = ids[max(rng.below(ids.size), rng.below(ids.size))]
-    if rng.below(30) == 0 { game.bench.crew.kill(id) } else { game.step(id) }
+    game.take_turn(edit rng)
   }
 }
 
@@ -168,9 +223,7 @@ test "so do many batches among them" (seed: u32) {
       })
     }
 
-    ids = game.bench.crew.workers.keys()
-    id = ids[max(rng.below(ids.size), rng.below(ids.size))]
-    if rng.below(30) == 0 { game.bench.crew.kill(id) } else { game.step(id) }
+    game.take_turn(edit rng)
   }
 }
 
