@@ -36,3 +36,14 @@ code=0
 timeout 60 "$PROGRAM" db batch < lines > retry || code=$?
 test "$code" = 1
 test "$(grep -c '^expect.key.*new$' retry)" = 50000
+
+# 50,000 workers are killed on their way to a page, which is removed and reused before they wake.
+"$PROGRAM" small create --page-keys 4
+{
+  for key in a b c d e f g h; do echo "put $key 1"; done
+  seq 50000 | sed 's/.*/start w& get c\nstep w&\nkill w&/'
+  printf 'delete c\ndelete d\nput i 1\nput c 2\n'
+  seq 50000 | sed 's/.*/revive w&\nfinish w&/'
+} > lines
+timeout 60 "$PROGRAM" small run < lines > printed
+test "$(grep -c ' finds c = 2$' printed)" = 50000
