@@ -8,7 +8,7 @@ import ./promises
 import ./sound
 import ./tree { Step, Tree }
 import ./whole { Whole }
-import ./worker { Event, Request, Worker }
+import ./worker { Event, Place, Request, Worker }
 
 pub type WorkerId = Size
 
@@ -23,10 +23,58 @@ pub type Crew {
   made_at: Map<PageId, Size> = Map(),  // `pages_made`, just after that number was last given out
 }
   claim every id: WorkerId { id < @next_id or not @workers.has(id) }
+  claim every id, killed in @killed {
+    id < @next_id and not @workers.has(id) and killed.pages_made <= @pages_made
+  }
+  claim every _, made in @made_at { made <= @pages_made }
+  claim every method { @next_id >= old @next_id }  // So no id is used twice.
 
-// The tree is sound, and no worker is lost in it. Every step relies on this, and keeps it true.
+// The tree is sound, and no worker is lost in it, or would be if it were revived. Every step relies
+// on this, and keeps it true.
 pub spec fn Crew.is_safe(self, tree: Whole) -> Bool {
-  sound.is_sound(tree) and every _, runner in @workers { runner.is_on_course(tree) }
+  sound.is_sound(tree) and @are_paused_safe(tree) and @are_killed_safe(tree)
+}
+
+spec fn Crew.are_paused_safe(self, tree: Whole) -> Bool {
+  every _, runner in @workers { runner.is_on_course(tree) }
+}
+
+// Each page that a killed worker remembers is as good as held for it, until it's reused.
+spec fn Crew.are_killed_safe(self, tree: Whole) -> Bool {
+  every id, killed in @killed {
+    if killed.runner.place is some(place) and not @has_lost(id, place.page) {
+      conduct.is_on_course(tree, @kept_part(id, place), killed.runner.request.key())
+    }
+  }
+}
+
+// A new page has been given this number since the worker was killed.
+spec fn Crew.has_lost(self, id: WorkerId, page: PageId) -> Bool {
+  @killed.get(id) is some(killed) and (@made_at.get(page) else 0) > killed.pages_made
+}
+
+spec fn Crew.kept_part(self, id: WorkerId, place: Place) -> Place {
+  is_lost = place.parent is some(parent) and @has_lost(id, parent)
+  if is_lost { Place { ..place, parent: none } } else { place }
+}
+
+// The worker, whether it's paused or killed, has a write or a batch that it may yet commit.
+spec fn Crew.may_commit(self, id: WorkerId) -> Bool {
+  runner = (@workers.get(id) else @killed.get(id)?.runner) else return false
+  runner.request is :put(_, _) | :delete(_) | :batch(_)
+}
+
+// Those that were killed are as they were, and have lost just this page, if there is one.
+spec fn Crew.keeps_killed(self, before: Crew, except: WorkerId?, reused: PageId?) -> Bool {
+  every id: WorkerId {
+    if id != except {
+      @killed.get(id) == before.killed.get(id) and every page: PageId {
+        if @killed.has(id) {
+          @has_lost(id, page) == (before.has_lost(id, page) or page == reused)
+        }
+      }
+    }
+  }
 }
 
 pub fn Crew.new() -> Crew {
@@ -49,6 +97,8 @@ pub proof fn only_pages_matter(workers: Crew, was: Whole, now: Whole) {
 // Adds a worker, which does nothing until it's given a step.
 pub fn Crew.start(edit self, take request: Request) -> WorkerId {
   claim not (old @workers).has(result) and @workers.get(result) == Worker.new(request)
+  claim result == old @next_id and @next_id > result  // No worker has had this id before.
+  claim @keeps_killed(old self, none, none)
   claim every other: WorkerId {
     other == result or @workers.get(other) == (old @workers).get(other)
   }
@@ -109,6 +159,18 @@ pub fn Crew.step(edit self, id: WorkerId, edit tree: Tree) -> Event {
     }
   }
 
+  // A worker commits at most once: only while it may, and then it never may again.
+  claim every saved: List<Page> {
+    if succeeds and (old self).is_safe((old tree).whole(saved)) {
+      if result is :changed(:put(_, _, _) | :delete(_, _) | :commit(_)) {
+        (old self).may_commit(id) and not @may_commit(id)
+      } else {
+        (old self).may_commit(id) or not @may_commit(id)
+      }
+    }
+  }
+
+  claim @keeps_killed(old self, none, if succeeds { result.new_page() } else { none })
   claim if fails { identical(tree, old tree) and @workers == old @workers }
   claim every other: WorkerId {
     other == id or @workers.get(other) == (old @workers).get(other)
@@ -116,6 +178,11 @@ pub fn Crew.step(edit self, id: WorkerId, edit tree: Tree) -> Event {
 
   horizon = @horizon(tree)
   event = @workers[id].step(edit tree, horizon)
+  if event.new_page() is some(added) {
+    @pages_made += 1
+    @made_at[added] = @pages_made
+  }
+
   prove every saved: List<Page> {
     if (old self).is_safe((old tree).whole(saved)) {
       @is_safe(tree.whole(saved))
@@ -125,11 +192,6 @@ pub fn Crew.step(edit self, id: WorkerId, edit tree: Tree) -> Event {
     step_is_safe(old self, (old tree).whole(saved), id, event, self, tree.whole(saved))
   }
 
-  if event.new_page() is some(added) {
-    @pages_made += 1
-    @made_at[added] = @pages_made
-  }
-
   if @workers[id].is_done { _ = @workers.swap_remove(id) }
   event
 }
@@ -137,6 +199,12 @@ pub fn Crew.step(edit self, id: WorkerId, edit tree: Tree) -> Event {
 // Stops a worker wherever it is. Nothing is undone, and nothing is completed for it.
 pub fn Crew.kill(edit self, id: WorkerId) {
   claim not @workers.has(id)
+  claim @may_commit(id) == (old self).may_commit(id)
+  claim if (old @workers).get(id) is some(runner) {
+    @killed.get(id)?.runner == runner and every page: PageId { not @has_lost(id, page) }
+  }
+
+  claim @keeps_killed(old self, id, none)
   claim every other: WorkerId {
     other == id or @workers.get(other) == (old @workers).get(other)
   }
@@ -151,13 +219,40 @@ pub fn Crew.kill(edit self, id: WorkerId) {
 
 // Makes a killed worker a paused one again. It keeps its place, unless that page has been reused.
 pub fn Crew.revive(edit self, id: WorkerId) {
+  claim @may_commit(id) == (old self).may_commit(id)
+  claim (old @killed).get(id)?.runner is some(was)
+    and @workers.get(id) is some(now)
+    and now.request == was.request
+    and now.is_done == was.is_done
+    and if was.place is some(place) and not (old self).has_lost(id, place.page) {
+      now.place == (old self).kept_part(id, place)
+    } else {
+      now.place is none
+    }
+
+  claim @keeps_killed(old self, id, none)
+  claim every other: WorkerId {
+    other == id or @workers.get(other) == (old @workers).get(other)
+  }
+
+  claim every tree: Whole {
+    if (old self).is_safe(tree) { @is_safe(tree) }
+  }
+
   var killed = @killed.swap_remove(id) else panic("only a killed worker is revived")
   killed.runner.forget_pages(page => @made_at.get(page) is some(made) and made > killed.pages_made)
   @workers[id] = take killed.runner
 }
 
 // Drops a killed worker that won't be revived.
-pub fn Crew.forget(edit self, id: WorkerId) { _ = @killed.swap_remove(id) }
+pub fn Crew.forget(edit self, id: WorkerId) {
+  claim not @killed.has(id) and @keeps_killed(old self, id, none) and @workers == old @workers
+  claim every tree: Whole {
+    if (old self).is_safe(tree) { @is_safe(tree) }
+  }
+
+  _ = @killed.swap_remove(id)
+}
 
 // Returns the step count from which on removed pages may still be landed on.
 pub fn Crew.horizon(self, tree: Tree) -> Size {

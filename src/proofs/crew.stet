@@ -9,7 +9,8 @@ proof fn step_is_safe(
   after: Crew,
   now: Whole,
 ) {
-  require before.is_safe(was), after.is_safe(was)
+  require before.is_safe(was), after.are_paused_safe(was)
+  require after.keeps_killed(before, none, event.new_page())
   require before.workers.get(id) is some(runner)
     and conduct.is_proper(was, runner.request, runner.next_page(was), event)
   require if event is :changed(step) {
@@ -37,6 +38,7 @@ proof fn step_is_safe(
 
     // The worker that moved is at a page of the tree as it was, so it's safe for the same reason.
     all_are_safe(after, was, step, now)
+    killed_are_safe(before, was, step, after, now)
   }
 }
 
@@ -47,11 +49,25 @@ spec fn Crew.is_spared(self, was: Whole, step: Step) -> Bool {
 }
 
 proof fn all_are_safe(all: Crew, was: Whole, step: Step, now: Whole) {
-  require all.is_safe(was), sound.is_fair_step(was, step, now), all.is_spared(was, step)
+  require all.are_paused_safe(was), sound.is_fair_step(was, step, now), all.is_spared(was, step)
   claim every _, runner in all.workers {
     runner.is_on_course(now)
       and if step.new_page() is some(added) { not promises.could_land_on(was, runner, added) }
   } by {
     promises.paused_worker_is_safe(was, step, now, runner)
+  }
+}
+
+proof fn killed_are_safe(before: Crew, was: Whole, step: Step, after: Crew, now: Whole) {
+  require before.are_killed_safe(was), sound.is_fair_step(was, step, now)
+  require after.keeps_killed(before, none, step.new_page())
+  claim after.are_killed_safe(now)
+
+  prove every id: PageId {
+    every since: Size {
+      if sound.is_held(was, id, since) and since <= was.meta.step_count and step.new_page() != id {
+        sound.is_held(now, id, since) and now.page(id).low == was.page(id).low
+      }
+    }
   }
 }
