@@ -306,7 +306,6 @@ pub proof fn get_can_go_on(tree: Tree, saved: List<Page>, spare: PageId, place: 
   claim View { tree, spare }.next_event(:get(key), place) returns _
 
   here = tree.whole(saved).page(place.page)
-  prove tree.page(place.page) == here
   prove here.find(key) returns _  // The search within a page can't panic.
   if tree.whole(saved).has(place.page) {
     prove every entry in here.entries { (entry.content is :value(_)) == here.is_leaf() } by {
