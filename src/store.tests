@@ -252,6 +252,19 @@ test "create leaves an existing store alone" {
   expect create("db", 8) fails io.Error { reason: :exists, .. }
 }
 
+test "a load goes on in the store that it opened, when a backup is put in its place" {
+  store_with("a").close()
+  io.rename("db", "backup")
+  var store = store_with("b")
+  store.put_unsynced("c", "c")
+
+  io.rename("db", "old")
+  io.rename("backup", "db")
+  store.close()
+  expect recovered_rows(requests("a b c")).keys() == ["a"]
+  expect Store.open("old", :read_only).survey().keys == 2
+}
+
 test "a block that still has what an older checkpoint put there is never read as data" {
   writes = requests("a b c d e f g a d g a d g")
   create("db", 4)
