@@ -22,6 +22,14 @@ claim never uses worker.Worker.step except [crew.Crew.step]
 // Every other command syncs a step before it reports it.
 claim never uses store.Store.put_unsynced except [load]
 
+// A path can come to lead to another store at any time. So a command follows one once, and reaches
+// every file through the folder that it opened.
+claim never uses files except [
+  io.make_folders, io.Folder.open_to_edit, io.Folder.lock, io.Folder.stat, io.Folder.exists,
+  io.Folder.read, io.Folder.open, io.Folder.open_to_write, io.Folder.save, io.Folder.sync,
+  io.File.size, io.File.read_exact, io.File.write_at, io.File.resize, io.File.sync, io.read_stdin,
+]
+
 // Keeps keys and values in a B-link tree, in the folder DIR.
 data Options { folder: cli.File, command: Command }
 
