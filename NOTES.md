@@ -28,6 +28,7 @@
 8. A batch commits only if all its conditions are true at that step, and is refused only if one is
    false. Of two that expect the same value and each change it, only one commits.
 9. A worker commits its write or its batch at most once, however often it's killed and revived.
+10. A command never changes any store but the one whose turn it holds.
 
 ## Other rules
 - Keys and values are UTF-8 text, and may be empty. Other bytes are refused. Keys are ordered by
@@ -66,6 +67,9 @@
 - When a parent's first child is empty, it takes its right neighbor's keys, and that neighbor is the
   page that's removed.
 - Free pages are reused, but the page file only shrinks when its last blocks are unused.
+- A command stays with the folder that its path led to when it began to wait for its turn, even if
+  that's moved or a link is switched. If the folder is removed, one that writes exits with 2. The
+  `log` and `pages` in it can't be symbolic links.
 - A command that writes waits for all others on the same store, and those that read wait for it.
 - A command that only reads syncs the log first. A step whose sync fails is taken back. If that
   fails too, or the writer is killed just then, the step can be read and then lost in a power cut.

@@ -11,6 +11,8 @@
 import crc
 import io
 
+pub const name = "log"
+
 const signature = "blink 2\n"
 const first_signature = "blink 1\n"  // Such a log has no receipts. It's read, but not added to.
 const salt_size = 8
@@ -108,32 +110,26 @@ fn frame(contents: [u8], at: Size, salt: u64) -> List<u8> {
 }
 
 // Puts a log that has only this checkpoint in place of the old one, all at once.
-pub fn restart(path: Path, checkpoint: [u8]) {
+pub fn restart(folder: io.Folder, checkpoint: [u8]) {
   salt = u64(Random.below(1 << 62))
   var head = concat([signature, salt.le_bytes()])
   for at in receipt_offsets { head.extend(receipt(0, at, salt)) }
-  io.save(path, head + frame(checkpoint, head.size, salt))
+  folder.save(name, head + frame(checkpoint, head.size, salt))
 }
 
-pub type Writer {
-  path: Path,
-  file: io.File,
-  salt: u64,
-  size: Size,
-  pub readonly record_count: Size = 0,
-}
+pub type Writer { file: io.File, salt: u64, size: Size, pub readonly record_count: Size = 0 }
 
 // Opens a log that's bare and synced. Don't add to one that has an earlier run's records: if that
 // run's last sync failed, its record may read back now and yet be missing after a power cut.
-pub fn Writer.open(path: Path) -> Writer {
-  file = io.open_to_write(path, create: false)
+pub fn Writer.open(folder: io.Folder) -> Writer {
+  file = folder.open_to_write(name, create: false)
   head = file.read_exact(0, signature.size + salt_size)
   salt = salt_of(head else []) else fail Damaged { what: "the log has no signature" }
-  Writer { size: file.size(), path, file, salt }
+  Writer { size: file.size(), file, salt }
 }
 
 // Returns once the record is durable. After a failure, don't use this writer again.
-pub fn Writer.add(edit self, record: [u8]) {
+pub fn Writer.add(edit self, record: [u8], folder: io.Folder) {
   claim if succeeds { io.File.sync returned _ }
   claim before io.File.sync(_) {
     io.File.write_at(_, old @size, frame(record, old @size, old @salt)) returned _
@@ -150,7 +146,7 @@ pub fn Writer.add(edit self, record: [u8]) {
   @file.sync() catch e {
     // The record would still read back, though no later sync can save it. A handle whose sync has
     // failed refuses any change, so this takes a new one. If that fails too, e is what to report.
-    io.open_to_write(@path, create: false).resize(@size) catch _ {}
+    folder.open_to_write(name, create: false).resize(@size) catch _ {}
     fail e
   }
 

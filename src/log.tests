@@ -2,10 +2,12 @@ import system { FakeDisk }
 
 with Fs, Disk, FileInfo, FileControl = FakeDisk.new()
 
+fn here() -> io.Folder { io.Folder.open_to_edit(".") }
+
 fn log_with(records: [Str]) -> List<u8> {
-  restart("log", "checkpoint")
-  var writer = Writer.open("log")
-  for record in records { writer.add(record) }
+  restart(here(), "checkpoint")
+  var writer = Writer.open(here())
+  for record in records { writer.add(record, here()) }
   io.read("log")
 }
 
@@ -98,12 +100,12 @@ test "whatever is damaged, that's reported or else every record that was added i
 }
 
 test "after a power cut at any write, damage can only hide the last record that was added" {
-  restart("log", "checkpoint")
-  var writer = Writer.open("log"), added = 0
+  restart(here(), "checkpoint")
+  var writer = Writer.open(here()), added = 0
   Disk.garbles_torn_writes = true
   Disk.power_loss_after = each(0..16)
   for record in words {
-    writer.add(record) catch _ { break }
+    writer.add(record, here()) catch _ { break }
     added += 1
   }
 

@@ -24,10 +24,25 @@ claim never uses store.Store.put_unsynced except [load]
 
 // A path can come to lead to another store at any time. So a command follows one once, and reaches
 // every file through the folder that it opened.
+claim before io.Folder.open_to_edit(_) { io.Folder.open_to_edit never called }
+
 claim never uses files except [
-  io.make_folders, io.Folder.open_to_edit, io.Folder.lock, io.Folder.stat, io.Folder.exists,
-  io.Folder.read, io.Folder.open, io.Folder.open_to_write, io.Folder.save, io.Folder.sync,
-  io.File.size, io.File.read_exact, io.File.write_at, io.File.resize, io.File.sync, io.read_stdin,
+  io.make_folders,
+  io.Folder.open_to_edit,
+  io.Folder.lock,
+  io.Folder.stat,
+  io.Folder.exists,
+  io.Folder.read,
+  io.Folder.open,
+  io.Folder.open_to_write,
+  io.Folder.save,
+  io.Folder.sync,
+  io.File.size,
+  io.File.read_exact,
+  io.File.write_at,
+  io.File.resize,
+  io.File.sync,
+  io.read_stdin,
 ]
 
 // Keeps keys and values in a B-link tree, in the folder DIR.

@@ -29,7 +29,7 @@ Checkpoint is Bytes { is_saved = true }
 pub type Access = read_only | read_write
 
 pub type Store {
-  folder: Path,
+  folder: io.Folder,
   lock: io.Lock,
   pages: io.File,
   locations: List<Location>,
@@ -42,30 +42,32 @@ pub type Store {
   largest_read: Size = 0,
 }
 
-pub fn create(folder: Path, capacity: Capacity) {
-  io.make_folders(folder)
-  _lock = io.lock("{folder}/")
+pub fn create(path: Path, capacity: Capacity) {
+  io.make_folders(path)
+  folder = io.Folder.open_to_edit("{path}/")
+  _lock = folder.lock()
 
   // An empty page file is all that an interrupted call can leave behind.
-  has_pages = io.stat("{folder}/pages") is some(stat) and stat.size > 0
-  if has_pages or io.exists("{folder}/log") { fail io.error(folder, :exists) }
+  has_pages = folder.stat("pages") is some(stat) and stat.size > 0
+  if has_pages or folder.exists(log.name) { fail io.error(path, :exists) }
 
-  _ = io.open_to_write("{folder}/pages")
-  log.restart("{folder}/log", bytes.encode(Checkpoint { meta: Meta { capacity }, locations: [] }))
+  _ = folder.open_to_write("pages")
+  log.restart(folder, bytes.encode(Checkpoint { meta: Meta { capacity }, locations: [] }))
 }
 
 // Waits until no other process is writing, and to write, until none is reading either.
-pub fn Store.open(take folder: Path, access: Access, budget: Size = default_budget) -> Store {
-  lock = io.lock("{folder}/", shared: access == :read_only)
+pub fn Store.open(path: Path, access: Access, budget: Size = default_budget) -> Store {
+  folder = io.Folder.open_to_edit("{path}/")
+  lock = folder.lock(shared: access == :read_only)
   sync_last_run(folder)
-  file = io.read("{folder}/log")
+  file = folder.read(log.name)
   contents = log.parse(file)
   Checkpoint { meta, locations } = bytes.try_decode<Checkpoint>(contents.checkpoint)
     else fail Damaged { what: "the checkpoint makes no sense" }
   tree = if locations.is_empty() { Tree.new(meta.capacity) } else { Tree.resume(meta) }
   pages = match access {
-    :read_only => io.open("{folder}/pages")
-    :read_write => io.open_to_write("{folder}/pages", create: false)
+    :read_only => folder.open("pages")
+    :read_write => folder.open_to_write("pages", create: false)
   }
 
   var store = Store { folder, lock, pages, locations, tree, budget }
@@ -76,11 +78,10 @@ pub fn Store.open(take folder: Path, access: Access, budget: Size = default_budg
 
 // The last run may have died before it synced a record, or the log's new name. A power cut could
 // then undo what this run has read, or bring back a log whose blocks this run has reused.
-fn sync_last_run(folder: Path) {
-  paths: [Path; 2] = ["{folder}/log", folder]
-  for path in paths {
+fn sync_last_run(folder: io.Folder) {
+  for name in [log.name, ""] {
     // A disk that can't sync, such as a read-only one, can still be read.
-    io.sync(path) catch io.Error { reason: :read_only | :invalid | :unsupported, .. } {}
+    folder.sync(name) catch io.Error { reason: :read_only | :invalid | :unsupported, .. } {}
   }
 }
 
@@ -90,7 +91,7 @@ fn Store.replay(edit self, record: [u8]) {
 }
 
 fn Store.begin_writing(edit self, is_log_bare: Bool) {
-  if is_log_bare { @writer = log.Writer.open("{@folder}/log") } else { @save_checkpoint() }
+  if is_log_bare { @writer = log.Writer.open(@folder) } else { @save_checkpoint() }
 }
 
 // Calls `action` again and again, until every page that it asks for is in memory.
@@ -222,14 +223,14 @@ fn Store.step_unsynced(edit self, id: WorkerId) -> Event {
 }
 
 fn Store.sync(edit self) {
-  claim before log.Writer.add(_, record) { record == bytes.encode(old @unsynced) }
+  claim before log.Writer.add(_, record, _) { record == bytes.encode(old @unsynced) }
   claim if succeeds and not (old @unsynced).is_empty() { log.Writer.add returned _ }
   claim if fails { @writer is none } else { @unsynced.is_empty() }
 
   if @unsynced.is_empty() { return }
 
   var writer = @take_writer()
-  writer.add(bytes.encode(@unsynced))
+  writer.add(bytes.encode(@unsynced), @folder)
   @unsynced.clear()
   @writer = writer
 }
@@ -265,10 +266,10 @@ fn Store.save_checkpoint(edit self) {
   }
 
   @pages.sync()
-  log.restart("{@folder}/log", bytes.encode(Checkpoint { meta: @tree.meta, locations: @locations }))
+  log.restart(@folder, bytes.encode(Checkpoint { meta: @tree.meta, locations: @locations }))
   @tree.mark_saved()
   @unsynced.clear()
-  @writer = log.Writer.open("{@folder}/log")
+  @writer = log.Writer.open(@folder)
 }
 
 // Leaves the next run nothing to replay. Workers that are under way are as good as killed.
