@@ -2,6 +2,7 @@ import random
 import sim
 import sorted { SortedMap }
 import system { FakeDisk, FsError }
+import tasks
 import ./audit { Unfinished }
 import ./helpers { Bench, batch_of, bench_with, changes, requests }
 import ./referee { Referee }
@@ -568,4 +569,54 @@ test "interleaved batches take the same steps, however often pages are dropped" 
   shift.interleave(all, seed, budget: [0, 100, 600][seed % 3])
   shift.expect_recovered()
   shift.expect_to_be_finished()
+}
+
+// A pipeline is a reader that can't end until some later ones have.
+type Visitor = reader | pipeline | writer
+type Stay = Int where 5 <= it <= 25  // in milliseconds
+
+const visited_keys = "a b c d e f g h i"
+
+// A writer gives every key a new value, twice, and saves its pages as it goes. A reader has to find
+// one value under all of them, and reads its pages from the disk both before and after its stay.
+fn visit(visitor: Visitor, stay: Duration) {
+  var store = Store.open("db", if visitor == :writer { :read_write } else { :read_only }, budget: 0)
+  value = store.get("a") else panic("no key is deleted")
+  _ = tasks.sleep(stay)
+  if visitor == :pipeline { visit(:reader, 0s) }
+  for key in visited_keys.words() { expect store.get(key) == value }
+  if visitor != :writer { return }
+
+  for added in ["?", "!"] {
+    writes = visited_keys.words().map(key => batch.Write { key, value: value + added })
+    _ = store.run_batch(Batch { writes })
+  }
+
+  store.close()
+}
+
+test "however others keep coming, each command gets its turn and sees whole batches" (
+  loops: [(Visitor, Stay); 4],
+) {
+  create("db", 4)
+  var store = Store.open("db", :read_write)
+  for key in visited_keys.words() { store.put(key, "") }
+  store.close()
+
+  // That's long enough for each loop to have a turn, with some readers between any two.
+  patience = 30ms * 2 * loops.size
+  start = Clock.monotonic()
+  visits = tasks.map(loops, ((visitor, stay)) => {
+    var count = 0
+    while Clock.monotonic() - start < patience * 2 {
+      arrival = Clock.monotonic()
+      visit(visitor, Duration.from_ms(stay))
+      expect Clock.monotonic() - arrival < patience
+      if visitor == :writer { count += 1 }
+    }
+
+    count
+  })
+
+  expect Store.open("db", :read_only).get("i") == "?!".repeat(visits.sum())
 }
