@@ -29,6 +29,8 @@
    false. Of two that expect the same value and each change it, only one commits.
 9. A worker commits its write or its batch at most once, however often it's killed and revived.
 10. A command never changes any store but the one whose turn it holds.
+11. Commands that come later can't keep one waiting without end.
+12. A scan shows all of another process's batch or none.
 
 ## Other rules
 - Keys and values are UTF-8 text, and may be empty. Other bytes are refused. Keys are ordered by
@@ -70,7 +72,12 @@
 - A command stays with the folder that its path led to when it began to wait for its turn, even if
   that's moved or a link is switched. If the folder is removed, one that writes exits with 2. The
   `log` and `pages` in it can't be symbolic links.
-- A command that writes waits for all others on the same store, and those that read wait for it.
+- A command that's suspended keeps its place in line, so others may have to wait for it. One that
+  has waited for 10 s says so on standard error.
+- While a writer runs beside a reader, it doesn't reuse the blocks that were in use when it began.
+  So the page file can grow by as much as it rewrites.
+- Older builds don't stand in line, and don't know of a reader that went ahead of a writer. That
+  reader may call the store damaged if one of them writes meanwhile.
 - A command that only reads syncs the log first. A step whose sync fails is taken back. If that
   fails too, or the writer is killed just then, the step can be read and then lost in a power cut.
   This is the exception to rule 5.

@@ -43,6 +43,8 @@ claim never uses files except [
   io.File.resize,
   io.File.sync,
   io.read_stdin,
+  Disk.lock,
+  Disk.is_locked,
 ]
 
 // Keeps keys and values in a B-link tree, in the folder DIR.

@@ -3,6 +3,7 @@ import file_details
 import shlex
 import sim
 import server/scenarios { CommandResult, check_all_or_nothing, check_concurrent, run_command }
+import ./turn { Access }
 
 // Runs a scene that has a store called db, with four keys to a page and these keys in it.
 fn with_store(keys: Str, scene: fn()) {
@@ -815,5 +816,17 @@ test "a command that's waiting when a store takes its path doesn't skip the turn
     second_turn.close()
     expect waiting.wait_for_exit(1s) == 0
     expect output("old scan") + output("db scan") == "a\ta\nn\t1\n"
+  })
+}
+
+test "a command that's killed at any point in line holds nobody up" with scenarios {
+  (holder, killed) = (each(Access.all), each("db put n 1", "db get a"))
+  with_store("a", () => {
+    first = Store.open("db", holder)
+    waiting = [killed, "db put z 2", "db get a"].map(line => scenarios.start_command(line))
+    scenarios.wait(each(0ms, 5ms, 1s))
+    waiting[0].signal(:kill)
+    first.close()
+    for process in waiting[1..] { expect process.wait_for_exit(1s) == 0 }
   })
 }

@@ -36,11 +36,19 @@ pub fn Space.around(locations: [Location]) -> Space {
   claim result.spares(locations)
 
   var space = Space { is_used: [] }
-  for location in locations {
-    for block in location.blocks { space.reserve(block) }
+  space.spare(locations)
+  space
+}
+
+pub fn Space.spare(edit self, locations: [Location]) {
+  claim @spares(locations)
+  claim every other: u32 {
+    if (old self).is_taken(other) { @is_taken(other) }
   }
 
-  space
+  for location in locations {
+    for block in location.blocks { @reserve(block) }
+  }
 }
 
 spec fn Space.is_taken(self, block: Int) -> Bool {

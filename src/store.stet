@@ -12,6 +12,7 @@ import ./log { Damaged }
 import ./page { Page, PageId }
 import ./page_file { Location, Space }
 import ./tree { Capacity, Meta, NotInMemory, Step, Tree }
+import ./turn { Access, Turn }
 import ./worker { Event, Request }
 
 // When this many bytes have been read or changed, the pages in memory are saved and dropped. The
@@ -26,13 +27,11 @@ data Checkpoint { meta: Meta, locations: List<Location> }
 
 Checkpoint is Bytes { is_saved = true }
 
-pub type Access = read_only | read_write
-
 pub type Store {
-  folder: io.Folder,
-  lock: io.Lock,
+  turn: Turn,
   pages: io.File,
   locations: List<Location>,
+  being_read: List<Location> = [],  // the pages that readers in other processes may still want
   pub readonly tree: Tree,
   pub readonly crew: Crew = Crew.new(),
   writer: log.Writer? = none,  // none if the store is read-only, or once a write has failed
@@ -44,8 +43,8 @@ pub type Store {
 
 pub fn create(path: Path, capacity: Capacity) {
   io.make_folders(path)
-  folder = io.Folder.open_to_edit("{path}/")
-  _lock = folder.lock()
+  own_turn = Turn.wait_for(path, :read_write)
+  folder = own_turn.folder
 
   // An empty page file is all that an interrupted call can leave behind.
   has_pages = folder.stat("pages") is some(stat) and stat.size > 0
@@ -55,10 +54,10 @@ pub fn create(path: Path, capacity: Capacity) {
   log.restart(folder, bytes.encode(Checkpoint { meta: Meta { capacity }, locations: [] }))
 }
 
-// Waits until no other process is writing, and to write, until none is reading either.
+// Waits for its turn. A store that's read-only stays as it is now, whatever others write later.
 pub fn Store.open(path: Path, access: Access, budget: Size = default_budget) -> Store {
-  folder = io.Folder.open_to_edit("{path}/")
-  lock = folder.lock(shared: access == :read_only)
+  own_turn = Turn.wait_for(path, access)
+  folder = own_turn.folder
   sync_last_run(folder)
   file = folder.read(log.name)
   contents = log.parse(file)
@@ -70,7 +69,8 @@ pub fn Store.open(path: Path, access: Access, budget: Size = default_budget) -> 
     :read_write => folder.open_to_write("pages", create: false)
   }
 
-  var store = Store { folder, lock, pages, locations, tree, budget }
+  var store = Store { turn: own_turn, pages, locations, tree, budget }
+  if access == :read_only { store.turn.make_way() }
   for record in contents.records { store.replay(record) }
   if access == :read_write { store.begin_writing(contents.is_bare) }
   store
@@ -91,7 +91,8 @@ fn Store.replay(edit self, record: [u8]) {
 }
 
 fn Store.begin_writing(edit self, is_log_bare: Bool) {
-  if is_log_bare { @writer = log.Writer.open(@folder) } else { @save_checkpoint() }
+  if @turn.is_beside_readers { @being_read = @locations }
+  if is_log_bare { @writer = log.Writer.open(@turn.folder) } else { @save_checkpoint() }
 }
 
 // Calls `action` again and again, until every page that it asks for is in memory.
@@ -230,7 +231,7 @@ fn Store.sync(edit self) {
   if @unsynced.is_empty() { return }
 
   var writer = @take_writer()
-  writer.add(bytes.encode(@unsynced), @folder)
+  writer.add(bytes.encode(@unsynced), @turn.folder)
   @unsynced.clear()
   @writer = writer
 }
@@ -257,7 +258,12 @@ fn Store.save_checkpoint(edit self) {
   claim before page_file.trim(_, free) { free.spares(old @locations) }
   claim before page_file.write_page(_, free, _) { free.spares(old @locations) }
 
+  // A reader that went ahead of this writer needs those of the checkpoint that it found.
+  claim before page_file.trim(_, free) { free.spares(old @being_read) }
+  claim before page_file.write_page(_, free, _) { free.spares(old @being_read) }
+
   var space = Space.around(@locations)
+  space.spare(@being_read)
   page_file.trim(@pages, space)
   for id in @tree.unsaved.keys().sorted() {
     contents = @tree.page(id) catch _ { panic("a page stays in memory until it's saved") }
@@ -266,10 +272,10 @@ fn Store.save_checkpoint(edit self) {
   }
 
   @pages.sync()
-  log.restart(@folder, bytes.encode(Checkpoint { meta: @tree.meta, locations: @locations }))
+  log.restart(@turn.folder, bytes.encode(Checkpoint { meta: @tree.meta, locations: @locations }))
   @tree.mark_saved()
   @unsynced.clear()
-  @writer = log.Writer.open(@folder)
+  @writer = log.Writer.open(@turn.folder)
 }
 
 // Leaves the next run nothing to replay. Workers that are under way are as good as killed.

@@ -577,6 +577,13 @@ type Stay = Int where 5 <= it <= 25  // in milliseconds
 
 const visited_keys = "a b c d e f g h i"
 
+fn create_visited() {
+  create("db", 4)
+  var store = Store.open("db", :read_write)
+  for key in visited_keys.words() { store.put(key, "") }
+  store.close()
+}
+
 // A writer gives every key a new value, twice, and saves its pages as it goes. A reader has to find
 // one value under all of them, and reads its pages from the disk both before and after its stay.
 fn visit(visitor: Visitor, stay: Duration) {
@@ -598,10 +605,8 @@ fn visit(visitor: Visitor, stay: Duration) {
 test "however others keep coming, each command gets its turn and sees whole batches" (
   loops: [(Visitor, Stay); 4],
 ) {
-  create("db", 4)
-  var store = Store.open("db", :read_write)
-  for key in visited_keys.words() { store.put(key, "") }
-  store.close()
+  sim.set_max_delay(0ms)  // So only the stays and the waits take time.
+  create_visited()
 
   // That's long enough for each loop to have a turn, with some readers between any two.
   patience = 30ms * 2 * loops.size
@@ -618,5 +623,26 @@ test "however others keep coming, each command gets its turn and sees whole batc
     count
   })
 
-  expect Store.open("db", :read_only).get("i") == "?!".repeat(visits.sum())
+  expect Store.open("db", :read_only).get("i") == "!".repeat(visits.sum())
+}
+
+// Each visitor arrives and stays at its own times. Returns the second in which each one left.
+fn departures(visits: [(Visitor, Duration, Duration)]) -> List<Int> {
+  start = Clock.monotonic()
+  tasks.map(visits, ((visitor, arrival, stay)) => {
+    _ = tasks.sleep(arrival)
+    visit(visitor, stay)
+    (Clock.monotonic() - start).seconds()
+  })
+}
+
+test "a writer waits for the readers before it, and not for one that comes while it waits" {
+  create_visited()
+  expect departures([
+    (:pipeline, 0s, 2s),
+    (:writer, 100ms, 0s),
+    (:reader, 1s, 4s),  // It's still reading the first values when the writer has saved new ones.
+    (:writer, 1500ms, 0s),
+    (:reader, 3s, 0s),
+  ]) == [2, 2, 5, 5, 3]
 }
