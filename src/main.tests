@@ -830,3 +830,21 @@ test "a command that's killed at any point in line holds nobody up" with scenari
     for process in waiting[1..] { expect process.wait_for_exit(1s) == 0 }
   })
 }
+
+test "a batch whose last line has no line feed isn't judged or written" with scenarios {
+  (input, line_number) = each(
+    ("put\tann\t70\nput\tjon\t1", 2),
+    ("expect\tann\t5\n\nput\tjon\t13", 3),
+    ("put\tann\t200\r\ndelete\tjon\r", 2),
+    ("put\tann\t200\n\r", 2),
+  )
+  with_store("", () => {
+    expect output("db batch", "put\tann\t100\nput\tjon\t100\r\n\n") == ""
+    expect run_command("db batch", input: input)
+      == refusal(2, "line {line_number}: expected a line feed at its end")
+
+    expect output("db batch", "") + output("db load", "kim\t5") == ""
+    expect output("db run", "get ann\nget jon\nget kim")
+      == "finds ann = 100\nfinds jon = 100\nfinds kim = 5\n"
+  })
+}
