@@ -848,3 +848,27 @@ test "a batch whose last line has no line feed isn't judged or written" with sce
       == "finds ann = 100\nfinds jon = 100\nfinds kim = 5\n"
   })
 }
+
+test "wherever a batch is cut, it's refused at that line or writes only lines as they were sent" (
+  sent: [(Text, Ending); 3],
+  cut: u16,
+) with scenarios {
+  lines = List.filled_by(sent.size, at => rows.format("{at}", sent[at].0))
+  var input = ""
+  for at, line in lines {
+    input.add("put\t" + if sent[at].1 == :lf { line } else { line.replace("\n", "\r\n") })
+  }
+
+  arrived = input.bytes[..Int(cut) % (input.size + 1)]
+  whole = arrived.count(byte => byte == '\n')
+  with_store("", () => {
+    outcome = run_command("db batch", input: arrived)
+    if outcome.exit_code == 0 {
+      expect output("db scan") == lines[..whole].join("")
+      expect arrived.split('\n').last()?.size == 0
+    } else {
+      expect outcome.exit_code == 2 and outcome.stderr.starts_with("blink: line {whole + 1}: ")
+      expect output("db scan") == ""
+    }
+  })
+}
