@@ -37,7 +37,8 @@
   their bytes. On the command line, put `--` before one that begins with a dash.
 - `scan`, `load` and `batch` write a tab, a line feed, a carriage return and a backslash as `\t`,
   `\n`, `\r` and `\\`. `get` prints the value as it is. `load` and `batch` take LF or CR LF, and skip
-  empty lines.
+  empty lines. `load` and `run` take a last line without a line feed, and `batch` doesn't. A carriage
+  return alone doesn't end a line.
 - Deleting a key that isn't there succeeds.
 - A put or a delete is committed at the step that changes its leaf, and a batch at one step before
   any of its leaves change. A worker that's killed before that writes nothing unless it's revived,

@@ -157,10 +157,16 @@ fn for_each_row<E>(input: [u8], handle: fn(Str, Str) fails E | BadLine) {
 
 // As in `load`, all of the input is read first. The store is closed before a refusal is printed.
 fn run_batch(folder: Path) {
+  input = io.read_stdin()
   var wanted = Batch {}
-  for_each_line(io.read_stdin(), batch_lines, line => {
+  for_each_line(input, batch_lines, line => {
     rows.fields(line) is some(fields) and wanted.add(fields) == fields.size
   })
+
+  // Its sender may have died in the middle of a line.
+  if not input.is_empty() and not input.ends_with("\n") {
+    fail BadLine { line_number: input.split('\n').count(), expected: "a line feed at its end" }
+  }
 
   var opened = Store.open(folder, :read_write)
   refusal = opened.run_batch(wanted)
