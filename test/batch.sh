@@ -2,26 +2,18 @@
 # Runs batches through the built program: from several processes, under kill -9, and large ones.
 set -eu
 
-# README.md's counter loses no update.
-add_one() {
-  count=0
-  while true; do
-    retry=$(printf 'expect\tcount\t%s\nput\tcount\t%s\n' "$count" $((count + 1)) | "$PROGRAM" db batch)
-    case $? in
-      0) return 0 ;;
-      1) count=$(printf '%s\n' "$retry" | cut -f 3) ;;
-      *) return 2 ;;
-    esac
-  done
-}
+# README.md's counter, just as it's written there, starts from 0 and loses no update.
+ln -s "$PROGRAM" blink
+sed -n '/^    add_one() {/,/^    }/p' "$(dirname "$0")/../README.md" > counter
+add() { timeout 60 sh -c ". ./counter; for _ in \$(seq $1); do add_one || exit; done"; }
 
 "$PROGRAM" db create --page-keys 4
-"$PROGRAM" db put count 0
-for _ in 1 2 3 4; do
-  (for _ in $(seq 50); do add_one || exit; done) &
-done
+for _ in 1 2 3 4; do add 50 & done
 wait
 test "$("$PROGRAM" db get count)" = 200
+"$PROGRAM" db put count 7
+add 1
+test "$("$PROGRAM" db get count)" = 8
 
 # Each batch gives the same 300 keys a new value, and moves 300 others. A kill leaves whole batches.
 "$PROGRAM" killed create --page-keys 4
