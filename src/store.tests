@@ -150,6 +150,18 @@ test "nor if its writer's sync failed" {
   expect_reads_to_last(requests("a"))
 }
 
+test "nor if its writer was killed before the receipt, and the log then loses its last byte" {
+  var store = store_with("a")
+  Disk.snapshot_at = 2
+  store.put("a", "new")
+  with Fs, Disk, FileInfo, FileControl = Disk.at_snapshot() {
+    expect Store.open("db", :read_only).get("a") == "new"
+    file = io.open_to_write("db/log")
+    file.resize(file.size() - 1)
+    expect Store.open("db", :read_only).get("a") fails Damaged { .. }
+  }
+}
+
 test "a store on a disk that can't sync can be read" {
   store_with("a").close()
   reason = each(FsError.read_only, FsError.invalid, FsError.unsupported)
