@@ -231,6 +231,42 @@ test "so does what's read after any write or sync has failed" {
   expect_reads_to_last(writes, each(0, at + 1))
 }
 
+type Stop = kill | failure | power_cut
+
+// Whatever a reader finds now, no cut or flipped bit in the log can take away unnoticed.
+fn expect_reads_to_be_vouched_for() {
+  _ = recovered_rows(plan)
+  file = io.read("db/log")
+  seen = log.parse(file)
+  for at in 0..file.size {
+    var flipped = copy file
+    flipped[at] ^= 1 << (at % 8)
+    for damaged in [flipped, copy file[..at]] {
+      found = log.parse(damaged) catch Damaged(_) { continue }
+      expect found.checkpoint == seen.checkpoint and found.records == seen.records
+    }
+  }
+}
+
+test "however and wherever a writer stops, damage to what's then read is reported" {
+  create("db", 4)
+  (stop, at) = (each(Stop.all), each(0..most_changes))
+  match stop {
+    :kill => Disk.snapshot_at = at
+    :failure => Fs.failing_changes = [at]
+    :power_cut => Disk.power_loss_after = at
+  }
+
+  write_all(plan) catch io.Error(_) {}
+  Fs.failing_changes = []
+  if stop == :power_cut { Disk.restart(at) }
+  if stop == :kill {
+    with Fs, Disk, FileInfo, FileControl = Disk.at_snapshot() { expect_reads_to_be_vouched_for() }
+  } else {
+    expect_reads_to_be_vouched_for()
+  }
+}
+
 type RowSize = Int where 0 <= it <= 20_000
 
 test "rows in order cause checkpoints in proportion to their bytes, however large a page gets" (
