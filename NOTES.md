@@ -79,12 +79,16 @@
   So the page file can grow by as much as it rewrites.
 - Older builds don't stand in line, and don't know of a reader that went ahead of a writer. That
   reader may call the store damaged if one of them writes meanwhile.
-- A command that only reads syncs the log first. A step whose sync fails is taken back. If that
-  fails too, or the writer is killed just then, the step can be read and then lost in a power cut.
-  This is the exception to rule 5.
-- After a power cut, and until the next command that writes, damage to the last step that was
-  reported may look like a write that was cut short, and that one step is dropped. This is the
-  exception to rule 6. Neither exception leaves part of a batch.
+- A command that only reads syncs the log first. If a writer was stopped before it noted its last
+  step in the log's head, the reader notes it, unless it may not write the log. If that write fails
+  for another reason, it exits with 2.
+- A step whose sync fails is taken back. If that fails too, or the writer is killed just then, the
+  step can be read and then lost in a power cut. The store is then reported as damaged, if the reader
+  noted that step. This is the exception to rule 5.
+- After a writer is killed or fails, or a power cut, and until the next command that may write the
+  log, damage to the last step may look like a write that was cut short. That one step is dropped.
+  It can only have been read by someone who may not write the log, or reported before a power cut.
+  This is the exception to rule 6. Neither exception leaves part of a batch.
 - A store whose log begins with `blink 1` can be read, and the first command that writes makes it
   `blink 2`, which older builds refuse as damaged. Until then, a lost end of its log isn't noticed.
 - Stores from before batches open as they are. Once this build has written to one, older builds

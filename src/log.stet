@@ -7,7 +7,8 @@
 //
 // A receipt says how far the log has been synced, which tells a lost end from a torn write. It's
 // written after one record's sync, and made durable by the next one's. The two take turns, so a
-// power cut can only tear one of them.
+// power cut can only tear one of them. If a writer leaves its last record without one, the first
+// reader adds it.
 import crc
 import io
 
@@ -28,7 +29,15 @@ pub Damaged is Shown {
 
 // `is_bare` says that it's in today's format and has nothing after the checkpoint, not even part of
 // a record.
-pub data Contents { checkpoint: [u8], records: List<[u8]>, is_bare: Bool }
+pub data Contents {
+  checkpoint: [u8],
+  records: List<[u8]>,
+  is_bare: Bool,
+  missing_receipt: Receipt?,
+}
+
+// A receipt for the last record, and where it belongs.
+pub type Receipt { at: Size, bytes: List<u8> }
 
 // Leaves out a last record that's incomplete, since a crash can do that to one that wasn't synced.
 pub fn parse(file: [u8]) -> Contents {
@@ -50,7 +59,30 @@ pub fn parse(file: [u8]) -> Contents {
     fail Damaged { what: "the log's record at byte {at} can't be read" }
   }
 
-  Contents { checkpoint, records, is_bare: has_receipts and at == file.size and records.is_empty() }
+  lacks_receipt = has_receipts and not records.is_empty() and synced < u64(at)
+  Contents {
+    is_bare: has_receipts and at == file.size and records.is_empty(),
+    missing_receipt: if lacks_receipt { next_receipt(file, at, salt) } else { none },
+    checkpoint,
+    records,
+  }
+}
+
+// It takes the place of the older receipt, or of a torn one, so a power cut leaves the other.
+// Readers that run side by side all choose the same.
+fn next_receipt(file: [u8], size: Size, salt: u64) -> Receipt {
+  [first, second] = receipt_offsets
+  is_first_newer = receipt_at(file, first, salt) is some(synced)
+    and (receipt_at(file, second, salt) else 0) <= synced
+  at = if is_first_newer { second } else { first }
+  Receipt { at, bytes: receipt(u64(size), at, salt) }
+}
+
+// Call this once the log is synced, and before any writer can replace it.
+pub fn Receipt.add_to_log(self, folder: io.Folder) {
+  file = folder.open_to_write(name, create: false)
+  file.write_at(@at, @bytes)
+  file.sync()
 }
 
 fn salt_of(file: [u8]) -> u64? {

@@ -117,6 +117,18 @@ test "after a power cut at any write, damage can only hide the last record that 
   })
 }
 
+test "a reader's receipt can be torn, even if a power cut has already torn one" {
+  var file = log_while_syncing(["one", "two", "three"])
+  file[each(receipt_offsets)] ^= 0x10
+  missing = parse(file).missing_receipt else panic("the last record has none")
+  file[missing.at] ^= 0x01
+  expect records_in(file) == "one two three"
+}
+
+test "a log that its writer completed needs no receipt from a reader" {
+  expect parse(log_with(words[..each(0..4)])).missing_receipt is none
+}
+
 test "a record that's left over from an older log isn't read" {
   older = log_with(["one"])
   newer = log_with([])

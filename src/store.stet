@@ -70,7 +70,7 @@ pub fn Store.open(path: Path, access: Access, budget: Size = default_budget) -> 
   }
 
   var store = Store { turn: own_turn, pages, locations, tree, budget }
-  if access == :read_only { store.turn.make_way() }
+  if access == :read_only { store.begin_reading(contents.missing_receipt) }
   for record in contents.records { store.replay(record) }
   if access == :read_write { store.begin_writing(contents.is_bare) }
   store
@@ -88,6 +88,19 @@ fn sync_last_run(folder: io.Folder) {
 fn Store.replay(edit self, record: [u8]) {
   steps = bytes.try_decode<List<Step>>(record) else fail Damaged { what: "a step makes no sense" }
   for step in steps { @with_pages((edit tree, edit _) => tree.apply(step)) }
+}
+
+// With no receipt, a step that's about to be read would pass for a torn write if it were damaged.
+fn Store.begin_reading(edit self, missing: log.Receipt?) {
+  if missing is some(receipt) {
+    // Those who may not write to the store can still read it.
+    receipt.add_to_log(@turn.folder) catch io.Error {
+      reason: :denied | :read_only | :invalid | :unsupported,
+      ..,
+    } {}
+  }
+
+  @turn.make_way()
 }
 
 fn Store.begin_writing(edit self, is_log_bare: Bool) {

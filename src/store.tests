@@ -1,3 +1,4 @@
+import file_details
 import random
 import sim
 import sorted { SortedMap }
@@ -158,7 +159,7 @@ test "nor if its writer was killed before the receipt, and the log then loses it
     expect Store.open("db", :read_only).get("a") == "new"
     file = io.open_to_write("db/log")
     file.resize(file.size() - 1)
-    expect Store.open("db", :read_only).get("a") fails Damaged { .. }
+    expect Store.open("db", :read_only) fails Damaged { .. }
   }
 }
 
@@ -265,6 +266,38 @@ test "however and wherever a writer stops, damage to what's then read is reporte
   } else {
     expect_reads_to_be_vouched_for()
   }
+}
+
+// Leaves a log whose last step is synced and has no receipt.
+fn stop_before_receipt() {
+  var store = store_with("a b")
+  before = io.read("db/log")
+  store.put("a", "new")
+  _ = take store
+  io.save("db/log", concat([before, io.read("db/log")[before.size..]]))
+  expect log.parse(io.read("db/log")).missing_receipt is not none
+}
+
+test "a power cut or a failure while a reader adds a receipt isn't damage, and nor is a second" {
+  stop_before_receipt()
+  Disk.garbles_torn_writes = true
+  for _ in 0..2 {
+    if each(true, false) { Disk.power_loss_after = each(2..5) } else { Fs.failing_changes = [2] }
+    _ = Store.open("db", :read_only) catch io.Error(_) {}
+    Fs.failing_changes = []
+    Disk.restart(each(0..4))
+  }
+
+  expect Store.open("db", :read_only).get("a") == "new"
+}
+
+test "a store can be read with no permission to write, and isn't changed" {
+  stop_before_receipt()
+  before = io.read("db/log")
+  for name in io.list_names("db") { file_details.chmod("db/{name}", 0o444) }
+  file_details.chmod("db", 0o555)
+  expect Store.open("db", :read_only).get("a") == "new"
+  expect io.read("db/log") == before
 }
 
 type RowSize = Int where 0 <= it <= 20_000

@@ -51,3 +51,20 @@ done
 "$PROGRAM" db finish > /dev/null
 test "$("$PROGRAM" db pending)" = "nothing is unfinished"
 "$PROGRAM" db scan | cmp - found
+
+# Once a killed writer's last step has been read, a cut in it is reported.
+seq 100000 | sed 's/.*/start w put last &\nfinish w/' > script
+for _ in 1 2 3 4 5 6; do
+  rm -rf cut
+  "$PROGRAM" cut create
+  "$PROGRAM" cut run < script > pipe &
+  writer=$!
+  { head -c 1; sleep 0.01; kill -9 "$writer"; cat; } < pipe > /dev/null
+  wait "$writer" 2> /dev/null || true
+
+  value=$("$PROGRAM" cut get last)
+  truncate -s -1 cut/log
+  code=0
+  again=$("$PROGRAM" cut get last 2> /dev/null) || code=$?
+  test "$code" = 3 || test "$again" = "$value"
+done
