@@ -10,7 +10,6 @@
 // to read it, and ends with its process.
 import io
 import system
-import tasks
 
 pub type Access = read_only | read_write
 
@@ -84,7 +83,7 @@ fn wait_until_clear(folder: io.Folder, start: Int, end: Int) {
       has_said_why = true
     }
 
-    if tasks.sleep(min(1ms + waited / 1000, 16ms)) is not :woke { fail folder.error("", :canceled) }
+    if Timer.sleep(min(1ms + waited / 1000, 16ms)) is not :woke { fail folder.error("", :canceled) }
   }
 }
 
