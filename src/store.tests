@@ -627,6 +627,28 @@ test "a batch's later steps share a sync, which comes before they're reported" {
   expect Store.open("db", :read_only).unfinished() == []
 }
 
+fn bytes_written() -> Int { Disk.write_at.calls.sum(call => call.args.data.size) }
+
+// Each row's key is its number, and the cache holds about ten rows of 1 KB.
+const small_budget = 10_000
+
+fn store_with_rows(count: Int, value: Str) -> Store {
+  create("db", 16)
+  var store = Store.open("db", :read_write, small_budget)
+  for number in 0..count { store.put_unsynced(number.zero_pad(4), value) }
+  store.close()
+  Store.open("db", :read_write, small_budget)
+}
+
+test "a batch that replaces many times what the cache holds writes each row only a few times" {
+  var store = store_with_rows(400, "o".repeat(1000))
+  before = bytes_written()
+  writes = List.filled_by(400, at => batch.Write { key: at.zero_pad(4), value: "n".repeat(1000) })
+  _ = store.run_batch(Batch { writes })
+  store.close()
+  expect bytes_written() - before < 5 * 400 * 1000
+}
+
 test "closing a store leaves no commit to replay" {
   var store = store_with("a")
   store.checkpoint()
