@@ -649,6 +649,45 @@ test "a batch that replaces many times what the cache holds writes each row only
   expect bytes_written() - before < 5 * 400 * 1000
 }
 
+type Change = replace | add_between | delete
+type Deliverer = own_worker | later_sweep | later_load
+
+test "whatever a batch does and whoever delivers it, the writes are in proportion to the rows" (
+  changes: [Change; 3],
+  deliverer: Deliverer,
+  is_large: Bool,
+) {
+  (count, value) = (if is_large { 600 } else { 150 }, "v".repeat(1000))
+  var store = store_with_rows(count, value)
+  before = bytes_written()
+  writes = List.filled_by(count, at => match changes[at % changes.size] {
+    :replace => batch.Write { key: at.zero_pad(4), value }
+    :add_between => batch.Write { key: at.zero_pad(4) + "+", value }
+    :delete => batch.Write { key: at.zero_pad(4), value: none }
+  })
+
+  if deliverer == :own_worker {
+    _ = store.run_batch(Batch { writes })
+  } else {
+    _ = store.step(store.start(:batch(Batch { writes })))
+    _ = take store
+    store = Store.open("db", :read_write, small_budget)
+    if deliverer == :later_sweep {
+      store.perform(:sweep("", "z"), _ => {})
+    }
+
+    if deliverer == :later_load {
+      for write in writes { store.put_unsynced(write.key, "") }
+    }
+  }
+
+  expect store.tree.meta.backlog.size() == 0
+  store.close()
+
+  // The batch is logged, then saved in a checkpoint or two, and then saved with its neighbors.
+  expect bytes_written() - before < 6 * count * value.size
+}
+
 test "closing a store leaves no commit to replay" {
   var store = store_with("a")
   store.checkpoint()
