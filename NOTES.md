@@ -51,6 +51,8 @@
 - A later writer completes a killed batch for the leaf that it comes to, and no further. A later
   batch completes what's waiting between its own first and last keys.
 - A batch is held in memory, and while it's judged, so is every page that its conditions lead to.
+- A batch's time and writes grow in proportion to its size and to the pages that it changes. For that,
+  the cache grows by the batch's size while it's delivered, and the page file may grow by as much.
 - A refused `batch` prints a line for each failed condition, even a repeated one, and nothing on
   standard error.
 - `check` counts a batch's keys from its commit on. `show` lists them once they're in their pages.

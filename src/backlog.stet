@@ -54,6 +54,13 @@ pub fn Backlog.new() -> Backlog {
 
 pub fn Backlog.size(self) -> Size { @writes.size }
 
+// The size of its keys and values.
+pub fn Backlog.byte_count(self) -> Size {
+  var count = 0
+  for entry in @writes.iter() { count += entry.key.size + (entry.value?.size else 0) }
+  count
+}
+
 fn Backlog.within(self, from: Str, before: Text?) -> Iter<Text, Text?> {
   claim result.is_valid() and not result.is_reversed()
   claim every entry in result.entries() {

@@ -39,6 +39,7 @@ pub type Store {
   budget: Size,
   spent: Size = 0,
   largest_read: Size = 0,
+  saved_backlog: Size = 0,  // the bytes of backlog in this run's last checkpoint
 }
 
 pub fn create(path: Path, capacity: Capacity) {
@@ -213,7 +214,8 @@ pub fn Store.put_unsynced(edit self, take key: Text, take value: Text) {
 fn Store.step_unsynced(edit self, id: WorkerId) -> Event {
   claim if succeeds and result is :changed(step) { @unsynced.last() == step }
 
-  if @spent - @largest_read > @budget {
+  // Each checkpoint saves the whole backlog, so they have to be further apart while that's large.
+  if @spent - @largest_read - @saved_backlog > @budget {
     if @writer is not none { @checkpoint() }
     @tree.unload_saved()
     @spent = 0
@@ -287,6 +289,7 @@ fn Store.save_checkpoint(edit self) {
   @pages.sync()
   log.restart(@turn.folder, bytes.encode(Checkpoint { meta: @tree.meta, locations: @locations }))
   @tree.mark_saved()
+  @saved_backlog = @tree.meta.backlog.byte_count()
   @unsynced.clear()
   @writer = log.Writer.open(@turn.folder)
 }
