@@ -9,11 +9,6 @@
 - **When is a page full?** Taken as a number of keys, which is chosen when the store is created. So
   keys and values have no limit on their size. But a page is read and saved whole, so large values
   need a small `--page-keys`.
-- **Where does a revived worker go on, if its page was reused while it was killed?** Taken as the
-  root, with its request as it stood. The ticket has it keep its place, but a killed worker holds no
-  page, and that number now belongs to other keys. Going there would break rules 1 and 3. The other
-  way is to read ahead in the script, and hold pages for a worker that will be revived. That would
-  make its `kill` a mere pause, and let a later line change what earlier ones print.
 
 ## Rules that must always hold
 1. Every key that I committed can be found between any two steps, with its latest value, and a key
@@ -62,8 +57,9 @@
   and keeps what it did. Workers that are still paused at its end are killed.
 - `revive` names the wrong worker unless one was killed under that name earlier in the same script,
   and none has been revived or started under it since. It takes no step, and changes no key.
-- A revived worker holds removed pages again, as if it had only been paused. If the branch that it
-  came down from was reused, it keeps its place, and goes back to the root if it needs a parent.
+- A revived worker holds removed pages again, as if it had only been paused. If its page was reused
+  while it was killed, it goes on from the root, with its request as it stood. If only the branch that
+  it came down from was, it keeps its place, and goes back to the root if it needs a parent.
 - Searches and recovery never complete unfinished work. Only writers and `finish` do.
 - A paused scan sees each leaf as it is when the scan gets there, and not a snapshot of the tree.
 - A branch with one child counts as empty. An empty page stays, and isn't listed as unfinished, while

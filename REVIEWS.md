@@ -1,5 +1,8 @@
 # Reviews
 
+Each review is as it was written. Bugs 1 to 4 have since been fixed, as have the batch that's cut
+short, and README.md's counter and its advice to sort.
+
 ## 2027-01-07, of 29f1bff
 
 Two bugs, both in how commands share a store's folder. None was found in the tree itself.
