@@ -788,3 +788,14 @@ test "a writer waits for the readers before it, and not for one that comes while
     (:reader, 3s, 0s),
   ]) == [2, 2, 5, 5, 3]
 }
+
+test "nor does the writer behind it" {
+  create_visited()
+  expect departures([
+    (:reader, 0s, 2s),
+    (:writer, 100ms, 0s),
+    (:writer, 200ms, 0s),
+    (:writer, 300ms, 0s),
+    (:reader, 1s, 4s),
+  ]) == [2, 2, 2, 2, 5]
+}
