@@ -799,3 +799,16 @@ test "nor does the writer behind it" {
     (:reader, 1s, 4s),
   ]) == [2, 2, 2, 2, 5]
 }
+
+// Each stays longer than all of those before it together.
+test "no command waits for one that came later, whatever they are" (visitors: [Visitor; 5]) {
+  sim.set_max_delay(0ms)
+  create_visited()
+  start = Clock.monotonic()
+  _ = tasks.map_index(visitors.size, at => {
+    stay = 40ms * (1 << at)
+    _ = tasks.sleep(2ms * at)
+    visit(visitors[at], stay)
+    expect Clock.monotonic() - start < stay * 2
+  })
+}
