@@ -73,8 +73,9 @@
   `log` and `pages` in it can't be symbolic links.
 - A command that's suspended keeps its place in line, so others may have to wait for it. One that
   has waited for 10 s says so on standard error.
-- While a writer runs beside a reader, it doesn't reuse the blocks that were in use when it began.
-  So the page file can grow by as much as it rewrites.
+- Writers don't reuse blocks that a reader who went ahead of them may want, so the page file can grow
+  by as much as they rewrite. The file `held` stays until a writer finds no such reader. A backup
+  doesn't need it.
 - Older builds don't stand in line, and don't know of a reader that went ahead of a writer. That
   reader may call the store damaged if one of them writes meanwhile.
 - A command that only reads syncs the log first. If a writer was stopped before it noted its last

@@ -36,6 +36,7 @@ claim never uses files except [
   io.Folder.open,
   io.Folder.open_to_write,
   io.Folder.save,
+  io.Folder.remove,
   io.Folder.sync,
   io.File.size,
   io.File.read_exact,

@@ -36,19 +36,17 @@ pub fn Space.around(locations: [Location]) -> Space {
   claim result.spares(locations)
 
   var space = Space { is_used: [] }
-  space.spare(locations)
+  for location in locations { space.spare(location.blocks) }
   space
 }
 
-pub fn Space.spare(edit self, locations: [Location]) {
-  claim @spares(locations)
+pub fn Space.spare(edit self, blocks: [u32]) {
+  claim @spares_blocks(blocks)
   claim every other: u32 {
     if (old self).is_taken(other) { @is_taken(other) }
   }
 
-  for location in locations {
-    for block in location.blocks { @reserve(block) }
-  }
+  for block in blocks { @reserve(block) }
 }
 
 spec fn Space.is_taken(self, block: Int) -> Bool {
@@ -60,6 +58,10 @@ pub spec fn Space.spares(self, locations: [Location]) -> Bool {
   every location in locations {
     every block in location.blocks { @is_taken(block) }
   }
+}
+
+pub spec fn Space.spares_blocks(self, blocks: [u32]) -> Bool {
+  every block in blocks { @is_taken(block) }
 }
 
 fn Space.reserve(edit self, block: u32) {

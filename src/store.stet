@@ -31,7 +31,7 @@ pub type Store {
   turn: Turn,
   pages: io.File,
   locations: List<Location>,
-  being_read: List<Location> = [],  // the pages that readers in other processes may still want
+  held: List<u32> = [],  // the blocks that readers in other processes may still want
   pub readonly tree: Tree,
   pub readonly crew: Crew = Crew.new(),
   writer: log.Writer? = none,  // none if the store is read-only, or once a write has failed
@@ -95,17 +95,16 @@ fn Store.replay(edit self, record: [u8]) {
 fn Store.begin_reading(edit self, missing: log.Receipt?) {
   if missing is some(receipt) {
     // Those who may not write to the store can still read it.
-    receipt.add_to_log(@turn.folder) catch io.Error {
-      reason: :denied | :read_only | :invalid | :unsupported,
-      ..,
-    } {}
+    receipt.add_to_log(@turn.folder) catch e {
+      if e.reason is not :denied | :read_only | :invalid | :unsupported { fail e }
+    }
   }
 
   @turn.make_way()
 }
 
 fn Store.begin_writing(edit self, is_log_bare: Bool) {
-  if @turn.is_beside_readers { @being_read = @locations }
+  @held = @turn.hold_for_readers(@locations)
   if is_log_bare { @writer = log.Writer.open(@turn.folder) } else { @save_checkpoint() }
 }
 
@@ -273,12 +272,12 @@ fn Store.save_checkpoint(edit self) {
   claim before page_file.trim(_, free) { free.spares(old @locations) }
   claim before page_file.write_page(_, free, _) { free.spares(old @locations) }
 
-  // A reader that went ahead of this writer needs those of the checkpoint that it found.
-  claim before page_file.trim(_, free) { free.spares(old @being_read) }
-  claim before page_file.write_page(_, free, _) { free.spares(old @being_read) }
+  // A reader that went ahead of this writer may need those of any earlier one.
+  claim before page_file.trim(_, free) { free.spares_blocks(old @held) }
+  claim before page_file.write_page(_, free, _) { free.spares_blocks(old @held) }
 
   var space = Space.around(@locations)
-  space.spare(@being_read)
+  space.spare(@held)
   page_file.trim(@pages, space)
   for id in @tree.unsaved.keys().sorted() {
     contents = @tree.page(id) catch _ { panic("a page stays in memory until it's saved") }

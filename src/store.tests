@@ -812,3 +812,29 @@ test "no command waits for one that came later, whatever they are" (visitors: [V
     expect Clock.monotonic() - start < stay * 2
   })
 }
+
+test "the page file doesn't go on growing while readers and writers keep overlapping" {
+  sim.set_max_delay(0ms)
+  create_visited()
+  var sizes = List<Int>()
+  _ = tasks.all(
+    () => for _ in 0..30 {
+      visit(:writer, 1ms)
+      sizes.push(io.read("db/pages").size)
+    },
+    () => tasks.map(
+      [(Visitor.writer, 30, 1ms), (Visitor.reader, 40, 13ms), (Visitor.reader, 30, 17ms)],
+      ((visitor, count, stay)) => for _ in 0..count { visit(visitor, stay) },
+    ),
+  )
+
+  expect (sizes[10..].max() else 0) <= (sizes[..10].max() else 0) * 3 / 2
+  visit(:writer, 0s)
+  expect io.list_names("db") == ["log", "pages"]
+}
+
+test "a list of held blocks that a power cut has garbled does no harm" {
+  create_visited()
+  io.save("db/held", each("", "garbage"))
+  expect departures([(:reader, 0s, 1s), (:writer, 100ms, 0s), (:reader, 500ms, 2s)]) == [1, 1, 2]
+}

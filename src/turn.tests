@@ -15,7 +15,7 @@ test "a new place is after all those that are taken, whichever have left" (leave
   var staying = List<io.Folder>(), last = -1
   for has_left in leaves {
     folder = io.Folder.open_to_edit("db")
-    place = join(folder, readers)
+    place = join(folder)
     expect place > last
     if not has_left {
       staying.push(folder)
@@ -30,6 +30,6 @@ test "so it is if another command joins while this one is looking for a place" {
   taken = each(0, 1, 1000)
   set_mark(first, taken, :shared)
   Disk.is_locked.answer_next(:unlocked)
-  expect join(second, writers) > taken
+  expect join(second) > taken
   expect not is_marked(first, 0, taken + 1)  // It has given up the place that it tried first.
 }
