@@ -38,6 +38,45 @@ test "put, get, delete and scan" with scenarios {
   })
 }
 
+test "a tour: load rows, leave a removal and a batch unfinished, and finish them" with scenarios {
+  with_store("", () => {
+    expect output("db load", "a\t1\nb\t2\r\n\r\nc\t3\nd\t\ne\t5\nf\t6\ng\t7\nb\tx\\ty\n") == ""
+    expect output("db scan --from b --before e") == tabbed([`b|x\ty`, "c|3", "d|"])
+
+    lines = "# Leave a removal and a batch unfinished.\r\ndelete c\r\n\r\n"
+      + "start w delete d\nuntil w detach\nkill w\n"
+      + "start v batch put h 8 delete a\nstep v\ncheck\n"
+    expect output("db run", lines).lines() == [
+      "w goes down from page 2 to page 1",
+      "w deletes d from page 1",
+      "w detaches page 1 from page 2",
+      "w is killed",
+      "v commits a batch",
+      "ok: 5 keys, 2 levels, 4 pages, 0 free, 2 unfinished",
+      "v is killed as the script ends",
+    ]
+    expect output("db pending").lines() == [
+      "removal: page 1 is detached, but page 0 still links to it",
+      "batch: 2 writes from a to h, still to be delivered",
+    ]
+    expect output("db finish").lines() == [
+      "unlinks page 1, whose range goes to page 0",
+      "delivers batched writes to page 0",
+      "delivers batched writes to page 3",
+    ]
+
+    // The bad line is reported, and not the missing line feed after it.
+    expect run_command("db batch", input: "delete\tb\nput\tz\nput\ty\t1")
+      == refusal(2, "line 2: expected {batch_lines}")
+    expect output("db show").lines() == [
+      "level 1 page 2 ['':0 e:3]",
+      "level 0 page 0 [b] < e -> 3",
+      "level 0 page 3 [e f g h]",
+      "removed page 1 is ready for reuse",
+    ]
+  })
+}
+
 test "keys and values may be empty, long or full of odd characters" with scenarios {
   with_store("", () => {
     input = "\tempty key\n" + `a\tb\\` + "\t" + `é\n` + "\n{"k".repeat(9000)}\t\n"
