@@ -1,5 +1,4 @@
-import ./page
-import ./helpers
+import ./helpers { keys_of, leaf_with }
 
 fn waiting(words: Str) -> Backlog {
   var backlog = Backlog.new()
@@ -7,28 +6,20 @@ fn waiting(words: Str) -> Backlog {
   backlog
 }
 
-fn leaf_with(keys: Str) -> Page {
-  var leaf = page.first_leaf()
-  for key in keys.words() { leaf.put(Entry { key, content: :value("old") }) }
-  leaf
-}
-
-fn Page.keys(self) -> Text { @entries.map(entry => copy entry.key).join(" ") }
-
 test "a key's last waiting write hides what its leaf has" {
   backlog = waiting("a -b -c c d -d")
-  leaf = leaf_with("a b e")
+  leaf = leaf_with("a b e", value: "old")
   expect ["a", "b", "c", "d", "e", "f"].map(key => backlog.value(leaf, key) else "-")
     == ["new", "-", "new", "-", "old", "-"]
-  expect backlog.up_to_date(leaf, "", none).keys() == "a c e"
+  expect keys_of(backlog.up_to_date(leaf, "", none)) == "a c e"
 }
 
 test "a leaf only gets the writes in its own range" {
   var left = leaf_with("a b d e")
   right = left.split(1)
-  expect waiting("c -d f").up_to_date(left, "", "z").keys() == "a b c"
-  expect waiting("c -d f").up_to_date(right, "d", none).keys() == "e f"
-  expect waiting("-a aa c").up_to_date(left, "aa", "c").keys() == "a aa b"
+  expect keys_of(waiting("c -d f").up_to_date(left, "", "z")) == "a b c"
+  expect keys_of(waiting("c -d f").up_to_date(right, "d", none)) == "e f"
+  expect keys_of(waiting("-a aa c").up_to_date(left, "aa", "c")) == "a aa b"
   expect not waiting("d").waits_for(left) and not waiting("c").waits_for(right)
 }
 

@@ -1,13 +1,34 @@
-// Ways to set up a tree in memory, and to run workers on it.
+// Ways to set up a page or a tree in memory, and to run workers on it.
 import ./audit { Survey }
 import ./batch { Batch, Condition, Write }
 import ./crew { Crew, WorkerId }
+import ./page { Entry, Page }
+import ./referee { Referee }
 import ./tree { Step, Tree }
 import ./worker { Event, Request }
+
+// With no `value`, the key "a" has "a!", and so on.
+pub fn leaf_with(keys: Str, value: Text? = none) -> Page {
+  var leaf = page.first_leaf()
+  for key in keys.words() {
+    leaf.put(Entry { key, content: :value(value else "{key}!") })
+  }
+
+  leaf
+}
+
+pub fn keys_of(here: Page) -> Text { here.entries.map(entry => copy entry.key).join(" ") }
 
 pub data Bench { tree: Tree, crew: Crew = Crew.new() }
 
 pub fn Bench.step(edit self, id: WorkerId) -> Event { @crew.step(id, edit @tree) }
+
+pub fn Bench.watched_step(edit self, id: WorkerId, edit watcher: Referee) -> Event {
+  request = @crew.workers[id].request
+  event = @step(id)
+  watcher.observe_step(request, event, @crew)
+  event
+}
 
 // Runs a worker to its end, and returns all that it did.
 pub fn Bench.finish(edit self, id: WorkerId) -> List<Event> {

@@ -1,30 +1,24 @@
-fn leaf_with(keys: [Str]) -> Page {
-  var leaf = first_leaf()
-  for key in keys { leaf.put(Entry { key, content: :value("{key}!") }) }
-  leaf
-}
-
-fn Page.keys(self) -> Text { @entries.map(entry => copy entry.key).join(" ") }
+import ./helpers { keys_of, leaf_with }
 
 test "a page keeps one entry for each key, in order" {
-  var leaf = leaf_with(["c", "a", "b", "a"])
-  expect leaf.keys() == "a b c" and leaf.find("b") == 1 and leaf.value(1) == "b!"
+  var leaf = leaf_with("c a b a")
+  expect keys_of(leaf) == "a b c" and leaf.find("b") == 1 and leaf.value(1) == "b!"
 
   leaf.delete("b")
   leaf.delete("z")
-  expect leaf.keys() == "a c" and leaf.find("b") is none
+  expect keys_of(leaf) == "a c" and leaf.find("b") is none
 }
 
 test "after a split, the upper keys are reached by moving sideways" {
-  var left = leaf_with(["a", "b", "c", "d"])
+  var left = leaf_with("a b c d")
   right = left.split(7)
-  expect left.keys() == "a b" and right.keys() == "c d"
+  expect keys_of(left) == "a b" and keys_of(right) == "c d"
   expect left.sideways("bz") is none and left.sideways("c") == 7
   expect right.covers("c") and right.covers("zzz") and not right.covers("bz")
 }
 
 test "a parent leads to the new page only once the split is posted" {
-  var left = leaf_with(["a", "b", "c", "d"]), parent = root_above(0, 0)
+  var left = leaf_with("a b c d"), parent = root_above(0, 0)
   _ = left.split(7)
   expect parent.child_for("d") == 0 and left.state == :splitting
 

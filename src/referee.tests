@@ -28,9 +28,7 @@ fn game_with(keys: Str, deleted: Str = "") -> Game {
 }
 
 fn Game.step(edit self, id: WorkerId) {
-  request = @bench.crew.workers[id].request
-  event = @bench.step(id)
-  @referee.observe_step(request, event, @bench.crew)
+  event = @bench.watched_step(id, edit @referee)
   if event is :changed(:put(_, _, _) | :delete(_, _) | :commit(_)) {
     expect not @has_committed.has(id)
     @has_committed.add(id)

@@ -25,7 +25,7 @@ pub type Pause = after_steps(Int) | after_change(StepKind) | at_end
 
 pub type StepKind = put | delete | split | post | detach | unlink | shrink | batch | deliver
 
-table kind_of(step: Step) -> StepKind {
+pub table kind_of(step: Step) -> StepKind {
   :put(_, _, _)                    => :put
   :delete(_, _)                    => :delete
   :split(_, _)                     => :split

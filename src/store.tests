@@ -7,6 +7,7 @@ import tasks
 import ./audit { Unfinished }
 import ./helpers { Bench, batch_of, bench_with, changes, requests }
 import ./referee { Referee }
+import ./script { StepKind }
 
 with Fs, Disk, FileInfo, FileControl = FakeDisk.new()
 
@@ -367,18 +368,16 @@ test "a block that still has what an older checkpoint put there is never read as
 }
 
 // A tree in memory that takes the same steps as the store, under the referee.
-data Twin { bench: Bench, referee: Referee }
+data Twin {
+  bench: Bench,
+  referee: Referee,
+  events: List<Event> = [],
+  stepping: WorkerId? = none,  // the worker whose step the store has begun and not reported
+}
 
 fn Twin.new() -> Twin {
   bench = bench_with("")
   Twin { referee: Referee.new(SortedMap(), bench.survey()), bench }
-}
-
-fn Twin.step(edit self, id: WorkerId) -> Event {
-  request = @bench.crew.workers[id].request
-  event = @bench.step(id)
-  @referee.observe_step(request, event, @bench.crew)
-  event
 }
 
 fn Twin.matches(self, store: Store) -> Bool {
@@ -386,28 +385,25 @@ fn Twin.matches(self, store: Store) -> Bool {
     and every id in 0..store.tree.meta.page_count { store.copy_of(id) == @bench.tree.page(id) }
 }
 
-// `stepping` is the worker whose step the store has begun and not reported.
-data Shift { twin: Twin = Twin.new(), events: List<Event> = [], stepping: WorkerId? = none }
-
-fn Shift.start(edit self, edit store: Store, request: Request) -> WorkerId {
+fn Twin.start(edit self, edit store: Store, request: Request) -> WorkerId {
   id = store.start(request)
-  expect id == @twin.bench.crew.start(request)
+  expect id == @bench.crew.start(request)
   id
 }
 
-fn Shift.step(edit self, edit store: Store, id: WorkerId) {
+fn Twin.step(edit self, edit store: Store, id: WorkerId) {
   @stepping = id
   event = store.step(id)
   @stepping = none
-  expect event == @twin.step(id)
+  expect event == @bench.watched_step(id, edit @referee)
   @events.push(event)
 }
 
-fn Shift.finish(edit self, edit store: Store, id: WorkerId) {
+fn Twin.finish(edit self, edit store: Store, id: WorkerId) {
   while store.crew.workers.has(id) { @step(edit store, id) }
 }
 
-fn Shift.perform(edit self, edit store: Store, all: [Request]) {
+fn Twin.perform(edit self, edit store: Store, all: [Request]) {
   for request in all {
     id = @start(edit store, request)
     @finish(edit store, id)
@@ -415,7 +411,7 @@ fn Shift.perform(edit self, edit store: Store, all: [Request]) {
 }
 
 // Keeps four workers under way, gives them uneven turns, and kills a few.
-fn Shift.interleave(edit self, all: [Request], seed: Int, budget: Size) {
+fn Twin.interleave(edit self, all: [Request], seed: Int, budget: Size) {
   var store = Store.open("db", :read_write, budget), rng = random.new(seed), started = 0
   while started < all.size or not store.crew.workers.is_empty() {
     if started < all.size and store.crew.workers.size < 4 {
@@ -428,7 +424,7 @@ fn Shift.interleave(edit self, all: [Request], seed: Int, budget: Size) {
     id = ids[max(rng.below(ids.size), rng.below(ids.size))]
     if rng.below(25) == 0 {
       store.kill(id)
-      @twin.bench.crew.kill(id)
+      @bench.crew.kill(id)
     } else {
       @step(edit store, id)
     }
@@ -438,39 +434,42 @@ fn Shift.interleave(edit self, all: [Request], seed: Int, budget: Size) {
 }
 
 // Every page has to be as it was just before the step that was under way, or just after it.
-fn Shift.expect_recovered(edit self) {
+fn Twin.expect_recovered(edit self) {
   var store = Store.open("db", :read_only)
-  if @stepping.take() is some(id) and not @twin.matches(store) { _ = @twin.step(id) }
-  expect @twin.matches(store)
-  @twin.referee.check_survey(store.survey())
-  for (key, value) in @twin.referee.committed.pairs() { expect store.get(key) == value }
-  @twin.bench.crew = Crew.new()
+  if @stepping.take() is some(id) and not @matches(store) {
+    _ = @bench.watched_step(id, edit @referee)
+  }
+
+  expect @matches(store)
+  @referee.check_survey(store.survey())
+  for (key, value) in @referee.committed.pairs() { expect store.get(key) == value }
+  @bench.crew = Crew.new()
 }
 
 // New writers complete what the others left, and the referee sees each split posted once.
-fn Shift.expect_to_be_finished(edit self) {
+fn Twin.expect_to_be_finished(edit self) {
   var store = Store.open("db", :read_write)
   while store.unfinished().first() is some(work) { @perform(edit store, [:tidy(work.key)]) }
-  @twin.referee.check_survey(store.survey())
+  @referee.check_survey(store.survey())
 }
 
 test "a paused worker goes on after its page was removed, saved and dropped from memory" {
   create("db", 4)
-  var store = Store.open("db", :read_write, budget: 0), shift = Shift {}
-  shift.perform(edit store, requests("a b c d e f g h"))
-  paused = shift.start(edit store, each(requests("?c c.. c -c")))
-  shift.step(edit store, paused)
+  var store = Store.open("db", :read_write, budget: 0), twin = Twin.new()
+  twin.perform(edit store, requests("a b c d e f g h"))
+  paused = twin.start(edit store, each(requests("?c c.. c -c")))
+  twin.step(edit store, paused)
 
-  shift.perform(edit store, requests("-c -d c i ?i"))
+  twin.perform(edit store, requests("-c -d c i ?i"))
   expect store.tree.page(1) fails NotInMemory { page: 1 }
   expect store.tree.page(0) fails NotInMemory { page: 0 }
-  expect changes(shift.events).has(:split(3, 4))
+  expect changes(twin.events).has(:split(3, 4))
 
-  shift.events.clear()
-  shift.finish(edit store, paused)
-  expect shift.events[0] == :forwarded(1, 0)
-  shift.perform(edit store, requests("j k"))
-  expect changes(shift.events).has(:split(4, 1)) and shift.twin.matches(store)
+  twin.events.clear()
+  twin.finish(edit store, paused)
+  expect twin.events[0] == :forwarded(1, 0)
+  twin.perform(edit store, requests("j k"))
+  expect changes(twin.events).has(:split(4, 1)) and twin.matches(store)
 }
 
 test "interleaved workers take the same steps, however often pages are dropped" (seed: u32) {
@@ -485,9 +484,9 @@ test "interleaved workers take the same steps, however often pages are dropped" 
   }
 
   create("db", 4)
-  var shift = Shift {}
-  shift.interleave(requests(words), seed, budget: [0, 100, 600][seed % 3])
-  shift.expect_recovered()
+  var twin = Twin.new()
+  twin.interleave(requests(words), seed, budget: [0, 100, 600][seed % 3])
+  twin.expect_recovered()
 }
 
 const busy_plan: List<Request> = requests(
@@ -496,19 +495,21 @@ const busy_plan: List<Request> = requests(
 
 const most_busy_changes = 340
 
-fn Shift.work(edit self) { @interleave(busy_plan, seed: 1, budget: 120) }
+fn Twin.work(edit self) { @interleave(busy_plan, seed: 1, budget: 120) }
 
 test "the next test reaches every write, and every kind of step" {
   create("db", 4)
   before = Fs.changes_tried
-  var shift = Shift {}
-  shift.work()
+  var twin = Twin.new()
+  twin.work()
   expect Fs.changes_tried - before <= most_busy_changes
 
-  steps = changes(shift.events)
-  kinds = Set.of(steps.map(step => Text("{step}".cut('(').0)))
-  expect kinds.keys().sorted().join(" ")
-    == "commit delete deliver detach grow post put shrink split unlink"
+  steps = changes(twin.events)
+  expect Set.of(steps.map(step => script.kind_of(step))) == Set.of(StepKind.all)
+
+  // A script has one kind for these two.
+  expect steps.any(step => step is :post(_, _, _)) and steps.any(step => step is :grow(_, _, _))
+
   added = steps.filter_map(step => step.new_page())
   expect Set.of(added).size < added.size                  // A page is reused.
   expect Fs.changes_tried - before > 2 * steps.size + 40  // There are several checkpoints.
@@ -516,18 +517,18 @@ test "the next test reaches every write, and every kind of step" {
 
 test "a power cut or a failure at any write among several workers leaves whole steps" {
   create("db", 4)
-  var shift = Shift {}
+  var twin = Twin.new()
   Disk.garbles_torn_writes = true
   at = each(0..most_busy_changes)
   if each(true, false) { Disk.power_loss_after = at } else { Fs.failing_changes = [at] }
-  shift.work() catch io.Error(_) {}
+  twin.work() catch io.Error(_) {}
   Fs.failing_changes = []
   Disk.restart(each(0, at + 1))
-  shift.expect_recovered()
+  twin.expect_recovered()
 
-  shift.expect_to_be_finished()
+  twin.expect_to_be_finished()
   Disk.restart(0)
-  shift.expect_recovered()
+  twin.expect_recovered()
 }
 
 // Each expects what the one before it wrote. They split pages, remove some and reuse them.
@@ -707,10 +708,10 @@ test "interleaved batches take the same steps, however often pages are dropped" 
   }
 
   create("db", 4)
-  var shift = Shift {}
-  shift.interleave(all, seed, budget: [0, 100, 600][seed % 3])
-  shift.expect_recovered()
-  shift.expect_to_be_finished()
+  var twin = Twin.new()
+  twin.interleave(all, seed, budget: [0, 100, 600][seed % 3])
+  twin.expect_recovered()
+  twin.expect_to_be_finished()
 }
 
 // A pipeline is a reader that can't end until some later ones have.

@@ -161,8 +161,8 @@ test "a writer isn't held up by the rest of a large batch" {
 
 test "a batch commits in one step, and its deliveries and splits are others" {
   var bench = bench_with("a b c")
-  kinds = changes(bench.perform(batch_of("a=a d", "d e f"))).map(step => Text("{step}".cut('(').0))
-  expect kinds.join(" ") == "commit deliver split grow deliver"
+  expect changes(bench.perform(batch_of("a=a d", "d e f")))
+    is [:commit(_), :deliver(_, _), :split(_, _), :grow(_, _, _), :deliver(_, _)]
   expect bench.survey().keys == 6 and bench.survey().unfinished == []
 }
 
