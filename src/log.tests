@@ -1,4 +1,5 @@
 import system { FakeDisk }
+import ./stop { Stop }
 
 with Fs, Disk, FileInfo, FileControl = FakeDisk.new()
 
@@ -103,11 +104,13 @@ test "after a power cut at any write, damage can only hide the last record that 
   restart(here(), "checkpoint")
   var writer = Writer.open(here()), added = 0
   Disk.garbles_torn_writes = true
-  Disk.power_loss_after = each(0..16)
-  for record in words {
-    writer.add(record, here()) catch _ { break }
-    added += 1
-  }
+  _ = Stop.power_cut.after(
+    each(0..16),
+    () => for record in words {
+      writer.add(record, here())
+      added += 1
+    },
+  )
 
   Disk.restart(each(0..6))
   expect records_in(io.read("log")).starts_with(words[..added].join(" "))

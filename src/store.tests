@@ -8,6 +8,7 @@ import ./audit { Unfinished }
 import ./helpers { Bench, batch_of, bench_with, changes, requests }
 import ./referee { Referee }
 import ./script { StepKind }
+import ./stop { Stop }
 
 with Fs, Disk, FileInfo, FileControl = FakeDisk.new()
 
@@ -109,8 +110,7 @@ test "a power cut at any write loses nothing that was reported" {
   create("db", 4)
   var done = 0
   Disk.garbles_torn_writes = true
-  Disk.power_loss_after = each(0..most_changes)
-  carry_on(edit done) catch io.Error(_) {}
+  _ = Stop.power_cut.after(each(0..most_changes), () => carry_on(edit done))
   Disk.restart(each(0..4))
   expect_recovered(done)
 
@@ -121,11 +121,11 @@ test "a power cut at any write loses nothing that was reported" {
 test "nor does a failed write or sync, with another run and a power cut after it" {
   create("db", 4)
   var done = 0
-  Fs.failing_changes = [each(0..most_changes)]
-  carry_on(edit done) catch io.Error(_) {}
-  Disk.power_loss_after = each(3, 8, 15, 1000)
-  carry_on(edit done) catch io.Error(_) {}
-  Fs.failing_changes = []
+  _ = Stop.failure.after(each(0..most_changes), () => {
+    carry_on(edit done) catch io.Error(_) {}
+    _ = Stop.power_cut.after(each(3, 8, 15, 1000), () => carry_on(edit done))
+  })
+
   Disk.restart(each(0..2))
   expect_recovered(done)
 }
@@ -139,8 +139,7 @@ fn expect_reads_to_last(writes: [Request], seed: Int = 0) {
 
 test "a value that get has given doesn't go back, if its writer was killed before the sync" {
   var store = store_with("a")
-  Disk.snapshot_at = 1
-  store.put("a", "new")
+  _ = Stop.kill.after(1, () => store.put("a", "new"))
   with Fs, Disk, FileInfo, FileControl = Disk.at_snapshot() { expect_reads_to_last(requests("a")) }
 }
 
@@ -154,8 +153,7 @@ test "nor if its writer's sync failed" {
 
 test "nor if its writer was killed before the receipt, and the log then loses its last byte" {
   var store = store_with("a")
-  Disk.snapshot_at = 2
-  store.put("a", "new")
+  _ = Stop.kill.after(2, () => store.put("a", "new"))
   with Fs, Disk, FileInfo, FileControl = Disk.at_snapshot() {
     expect Store.open("db", :read_only).get("a") == "new"
     file = io.open_to_write("db/log")
@@ -192,9 +190,7 @@ fn load_all() {
 test "a load that's cut off leaves its first rows, and one that isn't leaves them all" {
   create("db", 4)
   cut = each(0..=most_load_changes)
-  Disk.power_loss_after = cut
-  var was_cut = false
-  load_all() catch io.Error(_) { was_cut = true }
+  was_cut = Stop.power_cut.after(cut, () => load_all())
   Disk.restart(each(0..2))
 
   rows = recovered_rows(loaded)
@@ -216,8 +212,7 @@ test "what's read after a kill at any write outlasts a power cut" {
   create("db", 4)
   writes = each(plan, loaded)
   at = each(0..most_changes)
-  Disk.snapshot_at = at
-  write_all(writes)
+  _ = Stop.kill.after(at, () => write_all(writes))
   with Fs, Disk, FileInfo, FileControl = Disk.at_snapshot() {
     expect_reads_to_last(writes, each(0, at + 1))
   }
@@ -227,13 +222,9 @@ test "so does what's read after any write or sync has failed" {
   create("db", 4)
   writes = each(plan, loaded)
   at = each(0..most_changes)
-  Fs.failing_changes = [at]
-  write_all(writes) catch io.Error(_) {}
-  Fs.failing_changes = []
+  _ = Stop.failure.after(at, () => write_all(writes))
   expect_reads_to_last(writes, each(0, at + 1))
 }
-
-type Stop = kill | failure | power_cut
 
 // Whatever a reader finds now, no cut or flipped bit in the log can take away unnoticed.
 fn expect_reads_to_be_vouched_for() {
@@ -253,14 +244,7 @@ fn expect_reads_to_be_vouched_for() {
 test "however and wherever a writer stops, damage to what's then read is reported" {
   create("db", 4)
   (stop, at) = (each(Stop.all), each(0..most_changes))
-  match stop {
-    :kill => Disk.snapshot_at = at
-    :failure => Fs.failing_changes = [at]
-    :power_cut => Disk.power_loss_after = at
-  }
-
-  write_all(plan) catch io.Error(_) {}
-  Fs.failing_changes = []
+  _ = stop.after(at, () => write_all(plan))
   if stop == :power_cut { Disk.restart(at) }
   if stop == :kill {
     with Fs, Disk, FileInfo, FileControl = Disk.at_snapshot() { expect_reads_to_be_vouched_for() }
@@ -283,9 +267,8 @@ test "a power cut or a failure while a reader adds a receipt isn't damage, and n
   stop_before_receipt()
   Disk.garbles_torn_writes = true
   for _ in 0..2 {
-    if each(true, false) { Disk.power_loss_after = each(2..5) } else { Fs.failing_changes = [2] }
-    _ = Store.open("db", :read_only) catch io.Error(_) {}
-    Fs.failing_changes = []
+    (stop, at) = each((Stop.power_cut, each(2..5)), (Stop.failure, 2))
+    _ = stop.after(at, () => { _ = Store.open("db", :read_only) })
     Disk.restart(each(0..4))
   }
 
@@ -321,8 +304,7 @@ test "rows in order cause checkpoints in proportion to their bytes, however larg
 }
 
 test "a create that's cut off has either worked, or can be run again" {
-  Disk.power_loss_after = each(0..15)
-  create("db", 4) catch _ {}
+  _ = Stop.power_cut.after(each(0..15), () => create("db", 4))
   Disk.restart(each(0..4))
   create("db", 4) catch io.Error { reason: :exists, .. } {}
   expect Store.open("db", :read_write).survey().keys == 0
@@ -520,9 +502,7 @@ test "a power cut or a failure at any write among several workers leaves whole s
   var twin = Twin.new()
   Disk.garbles_torn_writes = true
   at = each(0..most_busy_changes)
-  if each(true, false) { Disk.power_loss_after = at } else { Fs.failing_changes = [at] }
-  twin.work() catch io.Error(_) {}
-  Fs.failing_changes = []
+  _ = each(Stop.power_cut, Stop.failure).after(at, () => twin.work())
   Disk.restart(each(0, at + 1))
   twin.expect_recovered()
 
@@ -573,14 +553,13 @@ fn expect_whole_batches(done: Int) -> Text {
 
 test "a power cut or a failure at any write leaves all of a batch or none of it" {
   create("db", 4)
-  var done = 0, was_cut = false
+  var done = 0
   (budget, is_stepped) = each((120, false), (default_budget, false), (300, true))
   at = each(0..=most_batch_changes)
   Disk.garbles_torn_writes = true
-  if each(true, false) { Disk.power_loss_after = at } else { Fs.failing_changes = [at] }
-  run_batches(edit done, budget, is_stepped) catch io.Error(_) { was_cut = true }
+  stop = each(Stop.power_cut, Stop.failure)
+  was_cut = stop.after(at, () => run_batches(edit done, budget, is_stepped))
   expect at < most_batch_changes or not was_cut
-  Fs.failing_changes = []
   Disk.restart(each(0, at + 1))
   _ = expect_whole_batches(done)
 
@@ -592,8 +571,7 @@ test "so does a kill at any write, and what's read then outlasts a power cut" {
   create("db", 4)
   var done = 0
   at = each(0..most_batch_changes)
-  Disk.snapshot_at = at
-  run_batches(edit done, budget: 120, is_stepped: false)
+  _ = Stop.kill.after(at, () => run_batches(edit done, budget: 120, is_stepped: false))
   with Fs, Disk, FileInfo, FileControl = Disk.at_snapshot() {
     writes = requests("a b c d e f g h i j k l m n")
     expect keys_after_batches.has(recovered_rows(writes).keys().join(" "))
