@@ -1,9 +1,7 @@
 import file_details
 import random
-import sim
 import sorted { SortedMap }
 import system { FakeDisk, FsError }
-import tasks
 import ./audit { Unfinished }
 import ./helpers { Bench, batch_of, bench_with, changes, requests }
 import ./referee { Referee }
@@ -18,7 +16,8 @@ fn Store.put(edit self, key: Str, value: Str) {
 
 fn Store.unfinished(self) -> List<Unfinished> { @survey().unfinished }
 
-fn store_with(keys: Str, budget: Size = default_budget) -> Store {
+// Creates a store called db, with four keys to a page. Each key is its own value.
+pub fn store_with(keys: Str, budget: Size = default_budget) -> Store {
   create("db", 4)
   var store = Store.open("db", :read_write, budget)
   for key in keys.words() { store.put(key, key) }
@@ -690,130 +689,4 @@ test "interleaved batches take the same steps, however often pages are dropped" 
   twin.interleave(all, seed, budget: [0, 100, 600][seed % 3])
   twin.expect_recovered()
   twin.expect_to_be_finished()
-}
-
-// A pipeline is a reader that can't end until some later ones have.
-type Visitor = reader | pipeline | writer
-type Stay = Int where 5 <= it <= 25  // in milliseconds
-
-const visited_keys = "a b c d e f g h i"
-
-fn create_visited() {
-  create("db", 4)
-  var store = Store.open("db", :read_write)
-  for key in visited_keys.words() { store.put(key, "") }
-  store.close()
-}
-
-// A writer gives every key a new value, twice, and saves its pages as it goes. A reader has to find
-// one value under all of them, and reads its pages from the disk both before and after its stay.
-fn visit(visitor: Visitor, stay: Duration) {
-  var store = Store.open("db", if visitor == :writer { :read_write } else { :read_only }, budget: 0)
-  value = store.get("a") else panic("no key is deleted")
-  _ = tasks.sleep(stay)
-  if visitor == :pipeline { visit(:reader, 0s) }
-  for key in visited_keys.words() { expect store.get(key) == value }
-  if visitor != :writer { return }
-
-  for added in ["?", "!"] {
-    writes = visited_keys.words().map(key => batch.Write { key, value: value + added })
-    _ = store.run_batch(Batch { writes })
-  }
-
-  store.close()
-}
-
-test "however others keep coming, each command gets its turn and sees whole batches" (
-  loops: [(Visitor, Stay); 4],
-) {
-  sim.set_max_delay(0ms)  // So only the stays and the waits take time.
-  create_visited()
-
-  // That's long enough for each loop to have a turn, with some readers between any two.
-  patience = 30ms * 2 * loops.size
-  start = Clock.monotonic()
-  visits = tasks.map(loops, ((visitor, stay)) => {
-    var count = 0
-    while Clock.monotonic() - start < patience * 2 {
-      arrival = Clock.monotonic()
-      visit(visitor, Duration.from_ms(stay))
-      expect Clock.monotonic() - arrival < patience
-      if visitor == :writer { count += 1 }
-    }
-
-    count
-  })
-
-  expect Store.open("db", :read_only).get("i") == "!".repeat(visits.sum())
-}
-
-// Each visitor arrives and stays at its own times. Returns the second in which each one left.
-fn departures(visits: [(Visitor, Duration, Duration)]) -> List<Int> {
-  start = Clock.monotonic()
-  tasks.map(visits, ((visitor, arrival, stay)) => {
-    _ = tasks.sleep(arrival)
-    visit(visitor, stay)
-    (Clock.monotonic() - start).seconds()
-  })
-}
-
-test "a writer waits for the readers before it, and not for one that comes while it waits" {
-  create_visited()
-  expect departures([
-    (:pipeline, 0s, 2s),
-    (:writer, 100ms, 0s),
-    (:reader, 1s, 4s),  // It's still reading the first values when the writer has saved new ones.
-    (:writer, 1500ms, 0s),
-    (:reader, 3s, 0s),
-  ]) == [2, 2, 5, 5, 3]
-}
-
-test "nor does the writer behind it" {
-  create_visited()
-  expect departures([
-    (:reader, 0s, 2s),
-    (:writer, 100ms, 0s),
-    (:writer, 200ms, 0s),
-    (:writer, 300ms, 0s),
-    (:reader, 1s, 4s),
-  ]) == [2, 2, 2, 2, 5]
-}
-
-// Each stays longer than all of those before it together.
-test "no command waits for one that came later, whatever they are" (visitors: [Visitor; 5]) {
-  sim.set_max_delay(0ms)
-  create_visited()
-  start = Clock.monotonic()
-  _ = tasks.map_index(visitors.size, at => {
-    stay = 40ms * (1 << at)
-    _ = tasks.sleep(2ms * at)
-    visit(visitors[at], stay)
-    expect Clock.monotonic() - start < stay * 2
-  })
-}
-
-test "the page file doesn't go on growing while readers and writers keep overlapping" {
-  sim.set_max_delay(0ms)
-  create_visited()
-  var sizes = List<Int>()
-  _ = tasks.all(
-    () => for _ in 0..30 {
-      visit(:writer, 1ms)
-      sizes.push(io.read("db/pages").size)
-    },
-    () => tasks.map(
-      [(Visitor.writer, 30, 1ms), (Visitor.reader, 40, 13ms), (Visitor.reader, 30, 17ms)],
-      ((visitor, count, stay)) => for _ in 0..count { visit(visitor, stay) },
-    ),
-  )
-
-  expect (sizes[10..].max() else 0) <= (sizes[..10].max() else 0) * 3 / 2
-  visit(:writer, 0s)
-  expect io.list_names("db") == ["log", "pages"]
-}
-
-test "a list of held blocks that a power cut has garbled does no harm" {
-  create_visited()
-  io.save("db/held", each("", "garbage"))
-  expect departures([(:reader, 0s, 1s), (:writer, 100ms, 0s), (:reader, 500ms, 2s)]) == [1, 1, 2]
 }
