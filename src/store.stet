@@ -7,6 +7,7 @@ import bytes { Bytes }
 import io
 import ./audit { Survey }
 import ./batch { Batch, Condition }
+import ./cache { default_budget }
 import ./crew { Crew, WorkerId }
 import ./log { Damaged }
 import ./page { Page, PageId }
@@ -14,10 +15,6 @@ import ./page_file { Location, Space }
 import ./tree { Capacity, Meta, NotInMemory, Step, Tree }
 import ./turn { Access, Turn }
 import ./worker { Event, Request }
-
-// When this many bytes have been read or changed, the pages in memory are saved and dropped. The
-// largest page that was read doesn't count, or one that's over the budget would go at every step.
-const default_budget = 64 << 20
 
 // How many of a sweep's steps share a sync. Their events are held until then.
 const stride_steps = 4096
@@ -36,10 +33,7 @@ pub type Store {
   pub readonly crew: Crew = Crew.new(),
   writer: log.Writer? = none,  // none if the store is read-only, or once a write has failed
   unsynced: List<Step> = [],
-  budget: Size,
-  spent: Size = 0,
-  largest_read: Size = 0,
-  saved_backlog: Size = 0,  // the bytes of backlog in this run's last checkpoint
+  meter: cache.Meter,
 }
 
 pub fn create(path: Path, capacity: Capacity) {
@@ -70,7 +64,7 @@ pub fn Store.open(path: Path, access: Access, budget: Size = default_budget) -> 
     :read_write => folder.open_to_write("pages", create: false)
   }
 
-  var store = Store { turn: own_turn, pages, locations, tree, budget }
+  var store = Store { turn: own_turn, pages, locations, tree, meter: cache.Meter.new(budget) }
   if access == :read_only { store.begin_reading(contents.missing_receipt) }
   for record in contents.records { store.replay(record) }
   if access == :read_write { store.begin_writing(contents.is_bare) }
@@ -116,9 +110,7 @@ fn Store.with_pages<T: Owned>(
   loop {
     return action(edit @tree, edit @crew) catch missing {
       @tree.load(missing.page, @read_saved(missing.page))
-      size = @locations[missing.page].size
-      @spent += size
-      @largest_read = max(@largest_read, size)
+      @meter.note_read(@locations[missing.page].size)
       continue
     }
   }
@@ -213,12 +205,10 @@ pub fn Store.put_unsynced(edit self, take key: Text, take value: Text) {
 fn Store.step_unsynced(edit self, id: WorkerId) -> Event {
   claim if succeeds and result is :changed(step) { @unsynced.last() == step }
 
-  // Each checkpoint saves the whole backlog, so they have to be further apart while that's large.
-  if @spent - @largest_read - @saved_backlog > @budget {
+  if @meter.is_full() {
     if @writer is not none { @checkpoint() }
     @tree.unload_saved()
-    @spent = 0
-    @largest_read = 0
+    @meter.note_emptied()
   }
 
   // Otherwise a batch would be judged again from its start, for each page that it found missing.
@@ -230,7 +220,7 @@ fn Store.step_unsynced(edit self, id: WorkerId) -> Event {
 
   event = @with_pages((edit tree, edit workers) => workers.step(id, edit tree))
   if event is :changed(step) {
-    @spent += bytes.encode(step).size
+    @meter.note_step(bytes.encode(step).size)
     @unsynced.push(step)
   }
 
@@ -288,7 +278,7 @@ fn Store.save_checkpoint(edit self) {
   @pages.sync()
   log.restart(@turn.folder, bytes.encode(Checkpoint { meta: @tree.meta, locations: @locations }))
   @tree.mark_saved()
-  @saved_backlog = @tree.meta.backlog.byte_count()
+  @meter.note_checkpoint(@tree.meta.backlog.byte_count())
   @unsynced.clear()
   @writer = log.Writer.open(@turn.folder)
 }

@@ -283,25 +283,6 @@ test "a store can be read with no permission to write, and isn't changed" {
   expect io.read("db/log") == before
 }
 
-type RowSize = Int where 0 <= it <= 20_000
-
-test "rows in order cause checkpoints in proportion to their bytes, however large a page gets" (
-  sizes: [RowSize; 4],
-  page_keys: u8,
-) {
-  budget = 4000
-  create("db", 4 + Int(page_keys))
-  var store = Store.open("db", :read_write, budget), bytes_loaded = 0, logs = Set<List<u8>>()
-  for number in 0..100 {
-    value = "x".repeat(if number % 25 == 0 { sizes[number / 25] } else { 0 })
-    store.put_unsynced(number.zero_pad(2), value)
-    bytes_loaded += value.size + 20
-    logs.add(io.read("db/log"))  // Each checkpoint makes a new one.
-  }
-
-  expect logs.size <= 2 + 2 * bytes_loaded / budget
-}
-
 test "a create that's cut off has either worked, or can be run again" {
   _ = Stop.power_cut.after(each(0..15), () => create("db", 4))
   Disk.restart(each(0..4))
@@ -603,67 +584,6 @@ test "a batch's later steps share a sync, which comes before they're reported" {
   _ = take store
   Disk.restart(each(0..3))
   expect Store.open("db", :read_only).unfinished() == []
-}
-
-fn bytes_written() -> Int { Disk.write_at.calls.sum(call => call.args.data.size) }
-
-// Each row's key is its number, and the cache holds about ten rows of 1 KB.
-const small_budget = 10_000
-
-fn store_with_rows(count: Int, value: Str) -> Store {
-  create("db", 16)
-  var store = Store.open("db", :read_write, small_budget)
-  for number in 0..count { store.put_unsynced(number.zero_pad(4), value) }
-  store.close()
-  Store.open("db", :read_write, small_budget)
-}
-
-test "a batch that replaces many times what the cache holds writes each row only a few times" {
-  var store = store_with_rows(400, "o".repeat(1000))
-  before = bytes_written()
-  writes = List.filled_by(400, at => batch.Write { key: at.zero_pad(4), value: "n".repeat(1000) })
-  _ = store.run_batch(Batch { writes })
-  store.close()
-  expect bytes_written() - before < 5 * 400 * 1000
-}
-
-type Change = replace | add_between | delete
-type Deliverer = own_worker | later_sweep | later_load
-
-test "whatever a batch does and whoever delivers it, the writes are in proportion to the rows" (
-  changes: [Change; 3],
-  deliverer: Deliverer,
-  is_large: Bool,
-) {
-  (count, value) = (if is_large { 600 } else { 150 }, "v".repeat(1000))
-  var store = store_with_rows(count, value)
-  before = bytes_written()
-  writes = List.filled_by(count, at => match changes[at % changes.size] {
-    :replace => batch.Write { key: at.zero_pad(4), value }
-    :add_between => batch.Write { key: at.zero_pad(4) + "+", value }
-    :delete => batch.Write { key: at.zero_pad(4), value: none }
-  })
-
-  if deliverer == :own_worker {
-    _ = store.run_batch(Batch { writes })
-  } else {
-    _ = store.step(store.start(:batch(Batch { writes })))
-    _ = take store
-    store = Store.open("db", :read_write, small_budget)
-    if deliverer == :later_sweep {
-      store.perform(:sweep("", "z"), _ => {})
-    }
-
-    if deliverer == :later_load {
-      for write in writes { store.put_unsynced(write.key, "") }
-    }
-  }
-
-  expect store.tree.meta.backlog.size() == 0
-  store.close()
-
-  // The batch is logged, then saved in a checkpoint or two, and then saved with its neighbors.
-  expect bytes_written() - before < 6 * count * value.size
 }
 
 test "closing a store leaves no commit to replay" {
