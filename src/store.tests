@@ -1,11 +1,7 @@
 import file_details
-import random
-import sorted { SortedMap }
 import system { FakeDisk, FsError }
 import ./audit { Unfinished }
-import ./helpers { Bench, batch_of, bench_with, changes, requests }
-import ./referee { Referee }
-import ./script { StepKind }
+import ./helpers { batch_of, changes, requests }
 import ./stop { Stop }
 
 with Fs, Disk, FileInfo, FileControl = FakeDisk.new()
@@ -14,8 +10,6 @@ fn Store.put(edit self, key: Str, value: Str) {
   @perform(:put(key, value), _ => {})
 }
 
-fn Store.unfinished(self) -> List<Unfinished> { @survey().unfinished }
-
 // Creates a store called db, with four keys to a page. Each key is its own value.
 pub fn store_with(keys: Str, budget: Size = default_budget) -> Store {
   create("db", 4)
@@ -23,6 +17,9 @@ pub fn store_with(keys: Str, budget: Size = default_budget) -> Store {
   for key in keys.words() { store.put(key, key) }
   store
 }
+
+// The page as it is now, whether or not it's in memory.
+pub fn page_of(store: Store, id: PageId) -> Page { store.copy_of(id) }
 
 test "keys outlast a power cut, whether or not the store was closed" {
   store = store_with("a b c d e f g h i j k l", budget: each(0, 300, default_budget))
@@ -43,9 +40,9 @@ test "a split stays unfinished through a restart, until a writer passes" {
 
   var reopened = Store.open("db", :read_write)
   expect reopened.get("f") == "f" and reopened.get("g") is none
-  expect reopened.unfinished() == [Unfinished { task: :post(1, 3), key: "e" }]
+  expect reopened.survey().unfinished == [Unfinished { task: :post(1, 3), key: "e" }]
   reopened.put("cc", "cc")
-  expect reopened.unfinished() == []
+  expect reopened.survey().unfinished == []
 }
 
 // Puts twelve keys and then deletes most of them, which takes every kind of step. Some keys get a
@@ -329,168 +326,6 @@ test "a block that still has what an older checkpoint put there is never read as
   }
 }
 
-// A tree in memory that takes the same steps as the store, under the referee.
-data Twin {
-  bench: Bench,
-  referee: Referee,
-  events: List<Event> = [],
-  stepping: WorkerId? = none,  // the worker whose step the store has begun and not reported
-}
-
-fn Twin.new() -> Twin {
-  bench = bench_with("")
-  Twin { referee: Referee.new(SortedMap(), bench.survey()), bench }
-}
-
-fn Twin.matches(self, store: Store) -> Bool {
-  store.tree.meta == @bench.tree.meta
-    and every id in 0..store.tree.meta.page_count { store.copy_of(id) == @bench.tree.page(id) }
-}
-
-fn Twin.start(edit self, edit store: Store, request: Request) -> WorkerId {
-  id = store.start(request)
-  expect id == @bench.crew.start(request)
-  id
-}
-
-fn Twin.step(edit self, edit store: Store, id: WorkerId) {
-  @stepping = id
-  event = store.step(id)
-  @stepping = none
-  expect event == @bench.watched_step(id, edit @referee)
-  @events.push(event)
-}
-
-fn Twin.finish(edit self, edit store: Store, id: WorkerId) {
-  while store.crew.workers.has(id) { @step(edit store, id) }
-}
-
-fn Twin.perform(edit self, edit store: Store, all: [Request]) {
-  for request in all {
-    id = @start(edit store, request)
-    @finish(edit store, id)
-  }
-}
-
-// Keeps four workers under way, gives them uneven turns, and kills a few.
-fn Twin.interleave(edit self, all: [Request], seed: Int, budget: Size) {
-  var store = Store.open("db", :read_write, budget), rng = random.new(seed), started = 0
-  while started < all.size or not store.crew.workers.is_empty() {
-    if started < all.size and store.crew.workers.size < 4 {
-      _ = @start(edit store, all[started])
-      started += 1
-      continue
-    }
-
-    ids = store.crew.workers.keys().sorted()
-    id = ids[max(rng.below(ids.size), rng.below(ids.size))]
-    if rng.below(25) == 0 {
-      store.kill(id)
-      @bench.crew.kill(id)
-    } else {
-      @step(edit store, id)
-    }
-  }
-
-  store.close()
-}
-
-// Every page has to be as it was just before the step that was under way, or just after it.
-fn Twin.expect_recovered(edit self) {
-  var store = Store.open("db", :read_only)
-  if @stepping.take() is some(id) and not @matches(store) {
-    _ = @bench.watched_step(id, edit @referee)
-  }
-
-  expect @matches(store)
-  @referee.check_survey(store.survey())
-  for (key, value) in @referee.committed.pairs() { expect store.get(key) == value }
-  @bench.crew = Crew.new()
-}
-
-// New writers complete what the others left, and the referee sees each split posted once.
-fn Twin.expect_to_be_finished(edit self) {
-  var store = Store.open("db", :read_write)
-  while store.unfinished().first() is some(work) { @perform(edit store, [:tidy(work.key)]) }
-  @referee.check_survey(store.survey())
-}
-
-test "a paused worker goes on after its page was removed, saved and dropped from memory" {
-  create("db", 4)
-  var store = Store.open("db", :read_write, budget: 0), twin = Twin.new()
-  twin.perform(edit store, requests("a b c d e f g h"))
-  paused = twin.start(edit store, each(requests("?c c.. c -c")))
-  twin.step(edit store, paused)
-
-  twin.perform(edit store, requests("-c -d c i ?i"))
-  expect store.tree.page(1) fails NotInMemory { page: 1 }
-  expect store.tree.page(0) fails NotInMemory { page: 0 }
-  expect changes(twin.events).has(:split(3, 4))
-
-  twin.events.clear()
-  twin.finish(edit store, paused)
-  expect twin.events[0] == :forwarded(1, 0)
-  twin.perform(edit store, requests("j k"))
-  expect changes(twin.events).has(:split(4, 1)) and twin.matches(store)
-}
-
-test "interleaved workers take the same steps, however often pages are dropped" (seed: u32) {
-  var rng = random.new(seed), words = ""
-  for turn in 0..160 {
-    key = rng.below(30)
-    words.add(match rng.below(8) {
-      0 => "?{key} "
-      1 => "{key}.. "
-      else => if turn % 100 < 50 { "{key} " } else { "-{turn % 30} " }
-    })
-  }
-
-  create("db", 4)
-  var twin = Twin.new()
-  twin.interleave(requests(words), seed, budget: [0, 100, 600][seed % 3])
-  twin.expect_recovered()
-}
-
-const busy_plan: List<Request> = requests(
-  "a b c d e a f ?e g h c.. i e j -a -b ?b -c -d b.. -e -f -g -h ?h -i -a -b -c -d -e j k l m ?j n e o"
-) + [batch_of("a", "a b c d p -j -k"), batch_of("a", "a -m"), :put("b", "later"), :get("p")]
-
-const most_busy_changes = 340
-
-fn Twin.work(edit self) { @interleave(busy_plan, seed: 1, budget: 120) }
-
-test "the next test reaches every write, and every kind of step" {
-  create("db", 4)
-  before = Fs.changes_tried
-  var twin = Twin.new()
-  twin.work()
-  expect Fs.changes_tried - before <= most_busy_changes
-
-  steps = changes(twin.events)
-  expect Set.of(steps.map(step => script.kind_of(step))) == Set.of(StepKind.all)
-
-  // A script has one kind for these two.
-  expect steps.any(step => step is :post(_, _, _)) and steps.any(step => step is :grow(_, _, _))
-
-  added = steps.filter_map(step => step.new_page())
-  expect Set.of(added).size < added.size                  // A page is reused.
-  expect Fs.changes_tried - before > 2 * steps.size + 40  // There are several checkpoints.
-}
-
-test "a power cut or a failure at any write among several workers leaves whole steps" {
-  create("db", 4)
-  var twin = Twin.new()
-  Disk.garbles_torn_writes = true
-  at = each(0..most_busy_changes)
-  _ = each(Stop.power_cut, Stop.failure).after(at, () => twin.work())
-  Disk.restart(each(0, at + 1))
-  twin.expect_recovered()
-
-  twin.expect_to_be_finished()
-  Disk.restart(0)
-  twin.expect_recovered()
-}
-
 // Each expects what the one before it wrote. They split pages, remove some and reuse them.
 const batch_plan: List<Request> = [
   batch_of("a", "l k j i h g f e d c b a"),
@@ -568,10 +403,10 @@ test "a batch that has just committed outlasts a power cut, and never undoes a l
 
   var reopened = Store.open("db", :read_write)
   expect reopened.get("a") is none and reopened.get("z") == "new"
-  expect reopened.unfinished() == [Unfinished { task: :deliver(5, "z"), key: "a" }]
+  expect reopened.survey().unfinished == [Unfinished { task: :deliver(5, "z"), key: "a" }]
   reopened.put("y", "later")
   reopened.perform(:sweep("a", "z"), _ => {})
-  expect reopened.unfinished() == [] and reopened.survey().keys == 8
+  expect reopened.survey().unfinished == [] and reopened.survey().keys == 8
   expect reopened.get("b") == "new" and reopened.get("y") == "later"
 }
 
@@ -583,7 +418,7 @@ test "a batch's later steps share a sync, which comes before they're reported" {
   expect log.parse(io.read("db/log")).records.size == 2
   _ = take store
   Disk.restart(each(0..3))
-  expect Store.open("db", :read_only).unfinished() == []
+  expect Store.open("db", :read_only).survey().unfinished == []
 }
 
 test "closing a store leaves no commit to replay" {
@@ -592,21 +427,4 @@ test "closing a store leaves no commit to replay" {
   _ = store.step(store.start(batch_of("", "b")))
   store.close()
   expect log.parse(io.read("db/log")).is_bare
-}
-
-test "interleaved batches take the same steps, however often pages are dropped" (seed: u32) {
-  var rng = random.new(seed), all = List<Request>()
-  for turn in 0..50 {
-    first = 10 + rng.below(20)
-    sign = if turn % 30 < 15 { "" } else { "-" }
-    written = List.filled_by(rng.below(8), at => "{sign}{first + at}").join(" ")
-    all.push(batch_of(["", "{first}", "{first}=new"][rng.below(3)], written))
-    all.append(requests(["{first}", "-{first}", "?{first}", "{first}.."][rng.below(4)]))
-  }
-
-  create("db", 4)
-  var twin = Twin.new()
-  twin.interleave(all, seed, budget: [0, 100, 600][seed % 3])
-  twin.expect_recovered()
-  twin.expect_to_be_finished()
 }
