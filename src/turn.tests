@@ -2,7 +2,7 @@ import sim
 import system { FakeDisk }
 import tasks
 import ./batch { Batch, Write }
-import ./store { Store, store_with }
+import ./store { Store, put, store_with }
 
 with Fs, Disk, FileInfo, FileControl = FakeDisk.new()
 
@@ -48,9 +48,7 @@ const visited_keys = "a b c d e f g h i"
 
 fn create_visited() {
   var store = store_with("")
-  for key in visited_keys.words() {
-    store.perform(:put(key, ""), _ => {})
-  }
+  for key in visited_keys.words() { put(edit store, key, "") }
 
   store.close()
 }
