@@ -136,6 +136,8 @@ pub fn Store.step(edit self, id: WorkerId) -> Event {
   claim if succeeds and result is :changed(_) { log.Writer.add returned _ }
   claim if succeeds { @unsynced.is_empty() }
 
+  @make_room()
+  @load_conditions(id)
   event = @step_unsynced(id)
   @sync()
   event
@@ -163,6 +165,7 @@ pub fn Store.stride(edit self, id: WorkerId, is_last: fn(Event) -> Bool) -> List
       or log.restart returned _
       or every event in events { event is not :changed(_) }
 
+    @make_room()
     events.push(@step_unsynced(id))
     if is_last(events[events.size - 1]) { break }
   }
@@ -199,24 +202,31 @@ pub fn Store.run_batch(edit self, take wanted: Batch) -> List<Condition>? {
 // For loading many keys. The key is only durable after the next `step` or `close`.
 pub fn Store.put_unsynced(edit self, take key: Text, take value: Text) {
   id = @start(:put(key, value))
-  while @crew.workers.has(id) { _ = @step_unsynced(id) }
+  while @crew.workers.has(id) {
+    @make_room()
+    _ = @step_unsynced(id)
+  }
+}
+
+// Call this before each step, and never during one, whose pages have to be in memory together.
+fn Store.make_room(edit self) {
+  if not @meter.is_full() { return }
+
+  @save_checkpoint_if_changed()
+  @tree.unload_saved()
+  @meter.note_emptied()
+}
+
+// Otherwise a batch would be judged again from its start, for each page that it found missing.
+fn Store.load_conditions(edit self, id: WorkerId) {
+  :batch(wanted) = @crew.workers[id].request else return
+  for key in wanted.conditions.map(condition => copy condition.key) {
+    _ = @with_pages((edit tree, edit _) => worker.look_up(tree, key))
+  }
 }
 
 fn Store.step_unsynced(edit self, id: WorkerId) -> Event {
   claim if succeeds and result is :changed(step) { @unsynced.last() == step }
-
-  if @meter.is_full() {
-    if @writer is not none { @checkpoint() }
-    @tree.unload_saved()
-    @meter.note_emptied()
-  }
-
-  // Otherwise a batch would be judged again from its start, for each page that it found missing.
-  if @crew.workers[id].request is :batch(wanted) {
-    for key in wanted.conditions.map(condition => copy condition.key) {
-      _ = @with_pages((edit tree, edit _) => worker.look_up(tree, key))
-    }
-  }
 
   event = @with_pages((edit tree, edit workers) => workers.step(id, edit tree))
   if event is :changed(step) {
@@ -245,7 +255,9 @@ fn Store.take_writer(edit self) -> log.Writer {
   @writer.take() else panic("a store isn't used after a failure")
 }
 
-fn Store.checkpoint(edit self) {
+fn Store.save_checkpoint_if_changed(edit self) {
+  if @writer is none { return }
+
   // A batch's commit changes no page.
   if @tree.unsaved.is_empty() and @writer?.record_count == 0 { return }
 
@@ -253,6 +265,7 @@ fn Store.checkpoint(edit self) {
   @save_checkpoint()
 }
 
+// Saves the pages that have changed, starts a new log, and opens a writer on that.
 fn Store.save_checkpoint(edit self) {
   claim before log.restart(_, _) { io.File.sync returned _ }
   claim before page_file.write_page(_, _, _) { io.File.sync never called }
@@ -284,9 +297,7 @@ fn Store.save_checkpoint(edit self) {
 }
 
 // Leaves the next run nothing to replay. Workers that are under way are as good as killed.
-pub fn Store.close(take self) {
-  if @writer is not none { @checkpoint() }
-}
+pub fn Store.close(take self) { @save_checkpoint_if_changed() }
 
 pub fn Store.survey(self) -> Survey {
   @visit_pages((_, _) => {})

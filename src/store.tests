@@ -83,7 +83,7 @@ test "a batch's later steps share a sync, which comes before they're reported" {
 
 test "closing a store leaves no commit to replay" {
   var store = store_with("a")
-  store.checkpoint()
+  store.save_checkpoint_if_changed()
   _ = store.step(store.start(batch_of("", "b")))
   store.close()
   expect log.parse(io.read("db/log")).is_bare
