@@ -6,7 +6,7 @@ import ./inspect
 import ./store { Store }
 import ./tree { Step }
 import ./wording
-import ./worker { Request }
+import ./worker { Event, Request }
 
 pub data Line { number: Int, instruction: Instruction }
 
@@ -22,6 +22,15 @@ pub type Instruction =
 
 // When a worker is paused again, if it hasn't ended by then.
 pub type Pause = after_steps(Int) | after_change(StepKind) | at_end
+
+// Says whether to pause a worker that has taken some earlier steps, and then the latest ones.
+fn Pause.is_due(self, earlier: Int, latest: [Event]) -> Bool {
+  match self {
+    :after_steps(count) => earlier + latest.size == count
+    :after_change(kind) => latest.last() is some(:changed(step)) and kind_of(step) == kind
+    :at_end => false
+  }
+}
 
 pub type StepKind = put | delete | split | post | detach | unlink | shrink | batch | deliver
 
@@ -148,19 +157,12 @@ fn follow(
 }
 
 fn advance(edit opened: Store, name: Str, id: WorkerId, pause: Pause) {
-  var steps = 0, is_due = false
-  while opened.crew.workers.has(id) and not is_due {
-    events = opened.stride(id, event => {
-      steps += 1
-      is_due = match pause {
-        :after_steps(count) => steps == count
-        :after_change(kind) => event is :changed(step) and kind_of(step) == kind
-        :at_end => false
-      }
-
-      is_due
-    })
-
+  var steps = 0
+  while opened.crew.workers.has(id) {
+    events = opened.stride(id, so_far => pause.is_due(steps, so_far))
     for event in events { Console.print("{name} {wording.of_event(event)}") }
+    if pause.is_due(steps, events) { return }
+
+    steps += events.size
   }
 }

@@ -143,9 +143,10 @@ pub fn Store.step(edit self, id: WorkerId) -> Event {
   event
 }
 
-// The same, except that a sweep goes on for many steps, or until `is_last` says so. Those change no
-// key, and with a sync for each, a batch on small pages would be slower than its writes are singly.
-pub fn Store.stride(edit self, id: WorkerId, is_last: fn(Event) -> Bool) -> List<Event> {
+// The same, except that a sweep goes on for many steps, or until its events so far are enough.
+// Those change no key, and with a sync for each, a batch on small pages would be slower than single
+// writes.
+pub fn Store.stride(edit self, id: WorkerId, are_enough: fn([Event]) -> Bool) -> List<Event> {
   // What it reports is in the log, or in a checkpoint that came in between.
   claim if succeeds and any event in result { event is :changed(_) } {
     log.Writer.add returned _ or log.restart returned _
@@ -153,11 +154,7 @@ pub fn Store.stride(edit self, id: WorkerId, is_last: fn(Event) -> Bool) -> List
 
   claim if succeeds { @unsynced.is_empty() }
 
-  if @crew.workers[id].request is not :sweep(_, _) {
-    event = @step(id)
-    _ = is_last(event)
-    return [event]
-  }
+  if @crew.workers[id].request is not :sweep(_, _) { return [@step(id)] }
 
   var events = List<Event>()
   while @crew.workers.has(id) and events.size < stride_steps {
@@ -167,7 +164,7 @@ pub fn Store.stride(edit self, id: WorkerId, is_last: fn(Event) -> Bool) -> List
 
     @make_room()
     events.push(@step_unsynced(id))
-    if is_last(events[events.size - 1]) { break }
+    if are_enough(events) { break }
   }
 
   @sync()
