@@ -9,6 +9,7 @@ import ./audit { Survey }
 import ./batch { Batch, Condition }
 import ./cache { default_budget }
 import ./crew { Crew, WorkerId }
+import ./held
 import ./log { Damaged }
 import ./page { Page, PageId }
 import ./page_file { Location, Space }
@@ -98,7 +99,7 @@ fn Store.begin_reading(edit self, missing: log.Receipt?) {
 }
 
 fn Store.begin_writing(edit self, is_log_bare: Bool) {
-  @held = @turn.hold_for_readers(@locations)
+  @held = held.renew(@turn, @locations)
   if is_log_bare { @writer = log.Writer.open(@turn.folder) } else { @save_checkpoint() }
 }
 
