@@ -5,6 +5,7 @@ import system
 import ./audit { Flaw }
 import ./batch { Batch }
 import ./crew
+import ./input { BadLine }
 import ./inspect
 import ./log { Damaged }
 import ./referee { Violation }
@@ -86,7 +87,6 @@ Scan is cli.Cli {
 type NoSuchKey {}
 type NotText {}
 type Refused {}
-type BadLine { line_number: Int, expected: Text }
 
 fn run(folder: Path, command: Command) {
   match command {
@@ -118,10 +118,14 @@ fn as_typed(argument: Str) -> Text {
   system.raw_name_bytes(argument).into_text() else fail NotText {}
 }
 
-fn with_writable<E>(folder: Path, work: fn(edit Store) fails E | io.Error | Damaged) {
+fn with_writable<T: Owned, E>(
+  folder: Path,
+  work: fn(edit Store) -> T fails E | io.Error | Damaged,
+) -> T {
   var opened = Store.open(folder, :read_write)
-  work(edit opened)
+  outcome = work(edit opened)
   opened.close()
+  outcome
 }
 
 fn write(folder: Path, request: Request) {
@@ -141,52 +145,23 @@ fn scan(folder: Path, range: Scan) {
 // The input is read and checked before the store is opened. So a bad row changes nothing, and the
 // input can come from a scan of the same store.
 fn load(folder: Path) {
-  input = io.read_stdin()
-  for_each_row(input, (_, _) => {})
+  given = io.read_stdin()
+  input.for_each_row(given, (_, _) => {})
   with_writable(folder, (edit opened) => {
-    for_each_row(input, (key, value) => opened.put_unsynced(key, value))
-  })
-}
-
-fn for_each_row<E>(input: [u8], handle: fn(Str, Str) fails E | BadLine) {
-  for_each_line(input, "a key, a tab and a value", line => {
-    (key, value) = rows.parse(line) else return false
-    handle(key, value)
-    true
+    input.for_each_row(given, (key, value) => opened.put_unsynced(key, value))
   })
 }
 
 // As in `load`, all of the input is read first. The store is closed before a refusal is printed.
 fn run_batch(folder: Path) {
-  input = io.read_stdin()
-  var wanted = Batch {}
-  for_each_line(input, batch_lines, line => {
-    rows.fields(line) is some(fields) and wanted.add(fields) == fields.size
+  var wanted = input.parse_batch(io.read_stdin())
+  refusal = with_writable(folder, (edit opened) => {
+    opened.run_batch(replace(edit wanted, Batch {}))  // A batch can be too large to copy.
   })
 
-  // Its sender may have died in the middle of a line.
-  if not input.is_empty() and not input.ends_with("\n") {
-    fail BadLine { line_number: input.split('\n').count(), expected: "a line feed at its end" }
-  }
-
-  var opened = Store.open(folder, :read_write)
-  refusal = opened.run_batch(wanted)
-  opened.close()
   if refusal is some(corrections) {
     io.write_stdout(corrections.map(condition => condition.line()).join(""))
     fail Refused {}
-  }
-}
-
-const batch_lines = "put KEY VALUE, delete KEY, expect KEY VALUE or absent KEY, separated by tabs"
-
-// Passes on each line that isn't empty. `handle` returns false for a bad one.
-fn for_each_line<E>(input: [u8], expected: Str, handle: fn(Str) -> Bool fails E | BadLine) {
-  var line_number = 0
-  for line in input.split('\n') {
-    line_number += 1
-    text = (line.strip_suffix("\r") else line).utf8() else fail BadLine { line_number, expected }
-    if not text.is_empty() and not handle(text) { fail BadLine { line_number, expected } }
   }
 }
 
@@ -201,7 +176,7 @@ fn main() -> u8 {
       NoSuchKey(_) => complain(1, "no such key")
       NotText(_) => complain(2, "a key or a value isn't UTF-8")
       Refused(_) => 1
-      BadLine(line) => complain(2, "line {line.line_number}: expected {line.expected}")
+      BadLine(line) => complain(2, "line {line.number}: {line.complaint}")
       Mistake(mistake) => complain(2, "line {mistake.line_number}: {mistake.problem.message}")
       io.Error(error) => complain(2, error.unquoted())
       Damaged(damage) => complain(3, "{damage}")

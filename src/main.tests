@@ -3,6 +3,7 @@ import file_details
 import shlex
 import sim
 import server/scenarios { CommandResult, check_all_or_nothing, check_concurrent, run_command }
+import ./input { for_each_row, not_a_batch_line }
 import ./turn { Access }
 
 // Runs a scene that has a store called db, with four keys to a page and these keys in it.
@@ -67,7 +68,7 @@ test "a tour: load rows, leave a removal and a batch unfinished, and finish them
 
     // The bad line is reported, and not the missing line feed after it.
     expect run_command("db batch", input: "delete\tb\nput\tz\nput\ty\t1")
-      == refusal(2, "line 2: expected {batch_lines}")
+      == refusal(2, "line 2: {not_a_batch_line}")
     expect output("db show").lines() == [
       "level 1 page 2 ['':0 e:3]",
       "level 0 page 0 [b] < e -> 3",
@@ -255,7 +256,7 @@ test "a bad line stops a batch before anything is written" with scenarios {
   )
   with_store("", () => {
     expect run_command("db batch", input: tabbed(["put|eve|0", "", line]))
-      == refusal(2, "line 3: expected {batch_lines}")
+      == refusal(2, "line 3: {not_a_batch_line}")
     expect output("db scan") == ""
   })
 }

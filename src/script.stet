@@ -2,6 +2,7 @@
 import shlex
 import ./batch { Batch }
 import ./crew { WorkerId }
+import ./input
 import ./inspect
 import ./store { Store }
 import ./tree { Step }
@@ -46,8 +47,8 @@ pub table kind_of(step: Step) -> StepKind {
   :deliver(_, _)                   => :deliver
 }
 
+// Why a line that could be read can't be followed.
 pub table Problem | message: Str {
-  unreadable      | "this isn't an instruction"
   name_in_use     | "a worker of that name is still under way"
   no_such_worker  | "no worker of that name is under way"
   not_killed      | "there's no killed worker of that name"
@@ -55,17 +56,15 @@ pub table Problem | message: Str {
 
 pub data Mistake { line_number: Int, problem: Problem }
 
-pub fn parse(input: [u8]) -> List<Line> {
-  var lines = List<Line>(), number = 0
-  for line in input.split('\n') {
-    number += 1
-    unreadable = Mistake { line_number: number, problem: :unreadable }
-    text = line.utf8() else fail unreadable
-    words = shlex.split(text.trim_suffix("\r"), skip_comments: true) else fail unreadable
-    if words.is_empty() { continue }
+pub fn parse(source: [u8]) -> List<Line> {
+  var lines = List<Line>()
+  input.for_each_line(source, "this isn't an instruction", (number, text) => {
+    words = shlex.split(text, skip_comments: true) else return false
+    if words.is_empty() { return true }
 
-    lines.push(Line { number, instruction: parse_instruction(words) else fail unreadable })
-  }
+    lines.push(Line { number, instruction: parse_instruction(words) else return false })
+    true
+  })
 
   lines
 }
