@@ -6,17 +6,28 @@ import server/scenarios { CommandResult, check_all_or_nothing, check_concurrent,
 import ./input { for_each_row, not_a_batch_line }
 import ./turn { Access }
 
-// Runs a scene that has a store called db, with four keys to a page and these keys in it.
-fn with_store(keys: Str, scene: fn()) {
+// Runs a scene that has a store called db, with four keys to a page and these keys in it. Each is
+// its own value, unless it's written as "a=1".
+pub fn with_store(keys: Str, scene: fn()) {
   scenarios.run(main, autostart: false, () => {
     expect output("db create --page-keys 4") == ""
-    expect output("db load", keys.words().map(key => "{key}\t{key}\n").join("")) == ""
+    expect output("db load", rows_of(keys)) == ""
     scene()
   })
 }
 
+// What `scan` prints for keys that are written as for `with_store`.
+pub fn rows_of(keys: Str) -> Text {
+  keys.words()
+    .map(word => {
+      (key, value) = word.cut('=')
+      "{key}\t{value else key}\n"
+    })
+    .join("")
+}
+
 // Runs a command that has to succeed.
-fn output(arguments: Str, input: Str = "") -> Text {
+pub fn output(arguments: Str, input: Str = "") -> Text {
   outcome = run_command(arguments, input: input)
   expect outcome.exit_code == 0 and outcome.stderr == ""
   outcome.stdout
@@ -25,8 +36,15 @@ fn output(arguments: Str, input: Str = "") -> Text {
 // Quotes these bytes, and escapes them as the runtime does in a real command line.
 fn as_argument(typed: [u8]) -> Text { shlex.quote(system.decode_file_name(typed)) }
 
-fn refusal(exit_code: Int, message: Str) -> CommandResult {
+pub fn refusal(exit_code: Int, message: Str) -> CommandResult {
   CommandResult { exit_code, stderr: "blink: {message}\n" }
+}
+
+// Runs a script on db, and leaves its steps in the log, as a crash does. It's made to stop at a
+// mistake, so that it ends without a checkpoint.
+pub fn leave_in_log(lines: Str) {
+  expect run_command("db run", input: "{lines}\nstep nobody")
+    == refusal(2, "line {lines.lines().size + 1}: no worker of that name is under way")
 }
 
 test "put, get, delete and scan" with scenarios {
@@ -281,9 +299,8 @@ test "a damaged file is reported" with scenarios {
 
 test "a log that has lost its end is reported, and not read as an older store" with scenarios {
   with_store("a", () => {
-    // A script that stops at a mistake leaves its steps in the log, as a crash does.
     before = scenarios.read_file_bytes("db/log") else panic("the store has this file")
-    expect run_command("db run", input: "put a new\nput b 2\nstep ann").exit_code == 2
+    leave_in_log("put a new\nput b 2")
     after = scenarios.read_file_bytes("db/log") else panic("the store has this file")
     scenarios.write_file("db/log", after[..before.size])
     for command in ["get a", "check", "put c 3"] {
@@ -304,7 +321,7 @@ test "a store whose log has no receipts can be read and written" with scenarios 
     scenarios.write_file("db/pages", old_pages)
     scenarios.write_file("db/log", log_file)
     expect output("db scan") == rows_before
-    expect run_command("db run", input: "put z 3\nstep ann").exit_code == 2  // It stays in the log.
+    leave_in_log("put z 3")
     expect output("db scan") == rows_before + "z\t3\n"
   })
 }
@@ -337,7 +354,6 @@ test "pending lists what a killed worker left, and finish completes it" with sce
 const split_example: Str = embed "../examples/split.txt"
 const removal_example: Str = embed "../examples/removal.txt"
 const batch_example: Str = embed "../examples/batch.txt"
-const revival_example: Str = embed "../examples/revival.txt"
 
 test "the example of a split" with scenarios {
   with_store("", () => {
@@ -474,218 +490,6 @@ test "finish delivers all of a killed batch, and removes the pages that it empti
   })
 }
 
-fn revive_in_mid_split() {
-  lines = """
-    put a 1
-    put b 2
-    put c 3
-    put d 4
-    start ann put e 5
-    until ann split
-    kill ann
-    revive ann
-    pending
-    finish ann
-    pending
-    """
-  expect output("db run", lines).lines() == [
-    "ann splits page 0, making page 1",
-    "ann is killed",
-    "ann is revived",
-    "split: page 1 left page 0 at c, and isn't posted yet",
-    "ann posts page 1 to a new root, page 2",
-    "ann moves sideways from page 0 to page 1",
-    "ann commits e = 5 in page 1",
-    "nothing is unfinished",
-  ]
-}
-
-fn revive_after_others_split() {
-  lines = """
-    put f 6
-    start bob get f
-    step bob
-    kill bob
-    put g 7
-    put f 60
-    revive bob
-    finish bob
-    put h 8
-    start ann put i 9
-    until ann split
-    kill ann
-    put ea 0
-    pending
-    revive ann
-    finish ann
-    """
-  expect output("db run", lines).lines() == [
-    "bob goes down from page 2 to page 1",
-    "bob is killed",
-    "bob is revived",
-    "bob moves sideways from page 1 to page 3",
-    "bob finds f = 60",
-    "ann goes down from page 2 to page 3",
-    "ann splits page 3, making page 4",
-    "ann is killed",
-    "nothing is unfinished",
-    "ann is revived",
-    "ann moves sideways from page 3 to page 4",
-    "ann commits i = 9 in page 4",
-  ]
-}
-
-fn revive_a_scan_twice() {
-  lines = """
-    start sam scan b g
-    step sam 2
-    kill sam
-    put ba 0
-    put ca 0
-    revive sam
-    step sam
-    kill sam
-    revive sam
-    finish sam
-    start dan delete a
-    kill dan
-    revive dan
-    """
-  expect output("db run", lines).lines() == [
-    "sam goes down from page 2 to page 0",
-    "sam reads b",
-    "sam is killed",
-    "sam is revived",
-    "sam reads c ca d",
-    "sam is killed",
-    "sam is revived",
-    "sam reads e ea f",
-    "dan is killed",
-    "dan is revived",
-    "dan is killed as the script ends",
-  ]
-}
-
-fn revive_batches() {
-  lines = """
-    start ann batch expect a 1 put a 10 put d 40
-    start bob batch expect a 1 put a 0
-    kill bob
-    until ann batch
-    kill ann
-    put a 11
-    revive ann
-    revive bob
-    finish bob
-    finish ann
-    get a
-    get d
-    pending
-    """
-  expect output("db run", lines).lines() == [
-    "bob is killed",
-    "ann commits a batch",
-    "ann is killed",
-    "ann is revived",
-    "bob is revived",
-    "bob is refused at a",
-    "ann goes down from page 2 to page 0",
-    "ann goes back to the root, for d",
-    "ann goes down from page 2 to page 1",
-    "ann delivers batched writes to page 1",
-    "ann has nothing more to do",
-    "finds a = 11",
-    "finds d = 40",
-    "nothing is unfinished",
-  ]
-}
-
-fn revive_the_wrong_workers() {
-  replaced = "start ann put b 20\nkill ann\nstart ann put c 30\nfinish ann\nrevive ann\nput z 0\n"
-  expect run_command("db run", input: replaced) == CommandResult {
-    ..not_killed(5),
-    stdout: "ann is killed\nann goes down from page 2 to page 1\nann commits c = 30 in page 1\n",
-  }
-
-  expect run_command("db run", input: "start bob get c\nkill bob\nrevive bob\nrevive bob\n")
-    == CommandResult { ..not_killed(4), stdout: "bob is killed\nbob is revived\n" }
-}
-
-fn not_killed(line_number: Int) -> CommandResult {
-  refusal(2, "line {line_number}: there's no killed worker of that name")
-}
-
-test "a revived worker goes on from its place, with its request as it stood" with scenarios {
-  with_store("", () => {
-    revive_in_mid_split()
-    revive_after_others_split()
-    revive_a_scan_twice()
-    revive_batches()
-    revive_the_wrong_workers()
-    expect output("db scan") == tabbed([
-      "a|11", "b|2", "ba|0", "c|30", "ca|0", "d|40", "e|5", "ea|0", "f|60", "g|7", "h|8", "i|9",
-    ])
-  })
-}
-
-test "only a worker that this script killed, and hasn't replaced, can be revived" with scenarios {
-  earlier = each(
-    "",
-    "start ann get a",
-    "start ann get a\nfinish ann",
-    "start bob get a\nkill bob",
-    "start ann get a\nkill ann\nstart ann get b",
-    "start ann get a\nkill ann\nrevive ann\nfinish ann",
-  )
-  with_store("", () => {
-    expect output("db run", "start ann put x 1\nkill ann") == "ann is killed\n"
-    before = "put a 1\n{earlier}\n"
-    outcome = run_command("db run", input: before + "revive ann\nput b 2")
-    expect CommandResult { ..outcome, stdout: "" } == not_killed(before.lines().size + 1)
-    expect output("db scan") == "a\t1\n"
-  })
-}
-
-test "a name brings back the last worker that was killed under it" with scenarios {
-  with_store("", () => {
-    lines = "start w put a 1\nkill w\nstart w put b 2\nkill w\nrevive w\nfinish w"
-    expect output("db run", lines).ends_with("w is revived\nw commits b = 2 in page 0\n")
-    expect output("db scan") == "b\t2\n"
-  })
-}
-
-test "a worker that's revived after its commit doesn't undo a later write" with scenarios {
-  (request, commit) = each(("delete d", "delete"), ("batch delete d", "batch"))
-  with_store("a b c d e f g", () => {
-    lines = "delete c\nstart w {request}\nuntil w {commit}\nkill w\nput d new\nrevive w\nfinish w"
-    expect output("db run", lines).ends_with("w has nothing more to do\n")
-    expect output("db get d") == "new\n"
-  })
-}
-
-test "the example of a revival" with scenarios {
-  with_store("", () => {
-    expect output("db run", revival_example).lines() == [
-      "ann goes down from page 2 to page 1",
-      "ann is killed",
-      "bob goes down from page 2 to page 1",
-      "bob is killed",
-      "ann is revived",
-      "ann lands on removed page 1, and goes to page 0",
-      "ann finds no c",
-      "cat goes down from page 2 to page 3",
-      "cat splits page 3, making page 1",
-      "cat posts page 1 to page 2",
-      "cat moves sideways from page 3 to page 1",
-      "cat commits i = 9 in page 1",
-      "bob is revived",
-      "bob goes down from page 2 to page 0",
-      "bob commits c = 30 in page 0",
-      "finds c = 30",
-    ]
-  })
-}
-
 test "a line that can't be read stops a script before it begins" with scenarios {
   with_store("", () => {
     line = each(
@@ -817,7 +621,7 @@ test "whenever another store takes its path, a command does all of its work on o
   operation = each(1..=most_file_operations)
   with_store("a", () => {
     expect output("backup create") + output("backup put b b") == ""
-    expect run_command("db run", input: "put c c\nstep ann").exit_code == 2  // It stays in the log.
+    leave_in_log("put c c")
     if switch == :link {
       io.rename("db", "old")
       file_details.make_symlink("old", "db")
