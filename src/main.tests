@@ -3,7 +3,7 @@ import file_details
 import shlex
 import sim
 import server/scenarios { CommandResult, check_all_or_nothing, check_concurrent, run_command }
-import ./input { for_each_row, not_a_batch_line }
+import ./input { not_a_batch_line }
 import ./turn { Access }
 
 // Runs a scene that has a store called db, with four keys to a page and these keys in it. Each is
@@ -25,6 +25,9 @@ pub fn rows_of(keys: Str) -> Text {
     })
     .join("")
 }
+
+// Writes lines with a bar for each tab.
+pub fn tabbed(lines: [Str]) -> Text { lines.map(line => line.replace("|", "\t") + "\n").join("") }
 
 // Runs a command that has to succeed.
 pub fn output(arguments: Str, input: Str = "") -> Text {
@@ -158,124 +161,6 @@ test "each command takes an argument as it was typed, or refuses it if it isn't 
     expect output("db scan --from {word} --before {next}") == row
     expect output("db scan --from {next}") + output("db scan --before {word}") == ""
     expect output("db delete {word}") + output("db scan") == ""
-  })
-}
-
-test "load skips an empty line that ends in CR LF" with scenarios {
-  with_store("", () => {
-    expect output("db load", "a\t1\r\n\r\nb\t2\r\n") == ""
-    expect output("db scan") == "a\t1\nb\t2\n"
-  })
-}
-
-type Ending = lf | cr_lf
-
-test "the input's rows are read in order, however its lines end and whichever are empty" (
-  lines: List<((Text, Text)?, Ending)>,
-) {
-  var input = "", found = List<(Text, Text)>()
-  for (row, ending) in lines {
-    if row is some((key, value)) { input.add(rows.format(key, value).trim_suffix("\n")) }
-    input.add(if ending == :lf { "\n" } else { "\r\n" })
-  }
-
-  for_each_row(input, (key, value) => found.push((key, value)))
-  expect found == lines.filter_map(((row, _)) => copy row)
-}
-
-test "a bad row is refused, and none of the rows are loaded" with scenarios {
-  with_store("", () => {
-    expect run_command("db load", input: "a\t1\nb 2\n")
-      == refusal(2, "line 2: expected a key, a tab and a value")
-    expect output("db scan") == ""
-  })
-}
-
-// Writes a batch's lines with a bar for each tab.
-fn tabbed(lines: [Str]) -> Text { lines.map(line => line.replace("|", "\t") + "\n").join("") }
-
-fn with_accounts(scene: fn()) {
-  with_store("", () => {
-    puts = "jon ivy hal gus fay eve dan cat bob ann".words().map(name => "put\t{name}\t100\n")
-    notes = tabbed(["put|memo|", `put|two words|a\tb\nc`])
-    expect output("db batch", "absent\tann\n" + puts.join("") + notes) == ""
-    scene()
-  })
-}
-
-fn transfer() {
-  input = tabbed([
-    "put|ann|70", "put|jon|130", "expect|ann|100", "expect|jon|100", "expect|memo|", "",
-    "delete|bob\r", "put|bob|5\r", "put|kim|1\r", "delete|kim\r", "delete|gus\r",
-    "delete|nobody\r", "absent|kim\r",
-  ])
-  expect output("db batch", input) == ""
-}
-
-test "a batch's conditions are judged before its writes, and a key's last write wins"
-    with scenarios {
-  with_accounts(() => {
-    transfer()
-    expect output("db scan") == tabbed([
-      "ann|70",
-      "bob|5",
-      "cat|100",
-      "dan|100",
-      "eve|100",
-      "fay|100",
-      "hal|100",
-      "ivy|100",
-      "jon|130",
-      "memo|",
-      `two words|a\tb\nc`,
-    ])
-    expect output("db pending") == "nothing is unfinished\n"
-  })
-}
-
-test "a refused batch changes nothing, and prints the lines to retry with" with scenarios {
-  with_accounts(() => {
-    before = output("db scan")
-    input = tabbed([
-      "put|cat|0",
-      "expect|ann|100",
-      "expect|jon|99",
-      "absent|memo",
-      "put|zed|",
-      "expect|zed|",
-      "delete|dan",
-      "expect|two words|abc",
-    ])
-    stdout = tabbed(["expect|jon|100", "expect|memo|", "absent|zed", `expect|two words|a\tb\nc`])
-    expect run_command("db batch", input: input) == CommandResult { exit_code: 1, stdout }
-    expect output("db batch", stdout) + output("db batch", "") == ""
-    expect output("db scan") == before
-  })
-}
-
-test "any condition's line is read back as that condition" (condition: batch.Condition) {
-  var read_back = Batch {}
-  fields = rows.fields(condition.line().trim_suffix("\n")) else panic("it has no bad escape")
-  expect read_back.add(fields) == fields.size and read_back == Batch { conditions: [condition] }
-}
-
-test "a bad line stops a batch before anything is written" with scenarios {
-  line = each(
-    "put|fay",
-    "put|a|b|c",
-    "delete",
-    "delete|a|b",
-    "absent|a|",
-    "expect|a",
-    "get|a",
-    "put a b",
-    `put|a|\x`,
-    "delete|a|delete|b",
-  )
-  with_store("", () => {
-    expect run_command("db batch", input: tabbed(["put|eve|0", "", line]))
-      == refusal(2, "line 3: {not_a_batch_line}")
-    expect output("db scan") == ""
   })
 }
 
@@ -421,41 +306,6 @@ test "the example of a batch" with scenarios {
       "nothing is unfinished",
       "finds a = 4",
     ]
-  })
-}
-
-test "a script's batch is silent unless it's refused, and any word can be a key" with scenarios {
-  with_accounts(() => {
-    transfer()
-    lines = """
-      start w batch put ann 0 put zed 70
-      kill w
-      get ann
-      get zed
-      batch expect ann 70 put ann 60 put ivy 110
-      batch expect cat 100 expect ann 70 absent jon put ann 50 put hal 120
-      batch absent put put put delete
-      batch absent 'two words' delete put
-      get ann
-      get ivy
-      get hal
-      get put
-      """
-    expect output("db run", lines).lines() == [
-      "w is killed",
-      "finds ann = 70",
-      "finds no zed",
-      "is refused at ann",
-      "is refused at 'two words'",
-      "finds ann = 60",
-      "finds ivy = 110",
-      "finds hal = 100",
-      "finds put = delete",
-    ]
-    expect output("db batch", tabbed([
-      "expect|ann|60", "expect|put|delete", "absent|gus", "absent|",
-    ])) == ""
-    expect output("db run", "batch\nstart w batch\nfinish w") == "w commits a batch\n"
   })
 }
 
@@ -672,47 +522,5 @@ test "a command that's killed at any point in line holds nobody up" with scenari
     waiting[0].signal(:kill)
     first.close()
     for process in waiting[1..] { expect process.wait_for_exit(1s) == 0 }
-  })
-}
-
-test "a batch whose last line has no line feed isn't judged or written" with scenarios {
-  (input, line_number) = each(
-    ("put\tann\t70\nput\tjon\t1", 2),
-    ("expect\tann\t5\n\nput\tjon\t13", 3),
-    ("put\tann\t200\r\ndelete\tjon\r", 2),
-    ("put\tann\t200\n\r", 2),
-  )
-  with_store("", () => {
-    expect output("db batch", "put\tann\t100\nput\tjon\t100\r\n\n") == ""
-    expect run_command("db batch", input: input)
-      == refusal(2, "line {line_number}: expected a line feed at its end")
-
-    expect output("db batch", "") + output("db load", "kim\t5") == ""
-    expect output("db run", "get ann\nget jon\nget kim")
-      == "finds ann = 100\nfinds jon = 100\nfinds kim = 5\n"
-  })
-}
-
-test "wherever a batch is cut, it's refused at that line or writes only lines as they were sent" (
-  sent: [(Text, Ending); 3],
-  cut: u16,
-) with scenarios {
-  lines = List.filled_by(sent.size, at => rows.format("{at}", sent[at].0))
-  var input = ""
-  for at, line in lines {
-    input.add("put\t" + if sent[at].1 == :lf { line } else { line.replace("\n", "\r\n") })
-  }
-
-  arrived = input.bytes[..Int(cut) % (input.size + 1)]
-  whole = arrived.count(byte => byte == '\n')
-  with_store("", () => {
-    outcome = run_command("db batch", input: arrived)
-    if outcome.exit_code == 0 {
-      expect output("db scan") == lines[..whole].join("")
-      expect arrived.split('\n').last()?.size == 0
-    } else {
-      expect outcome.exit_code == 2 and outcome.stderr.starts_with("blink: line {whole + 1}: ")
-      expect output("db scan") == ""
-    }
   })
 }
