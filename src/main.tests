@@ -1,10 +1,7 @@
-// These tests run the real main on a simulated machine.
-import file_details
+// These tests run the real main on a simulated machine, as do others that import their helpers.
 import shlex
-import sim
-import server/scenarios { CommandResult, check_all_or_nothing, check_concurrent, run_command }
+import server/scenarios { CommandResult, run_command }
 import ./input { not_a_batch_line }
-import ./turn { Access }
 
 // Runs a scene that has a store called db, with four keys to a page and these keys in it. Each is
 // its own value, unless it's written as "a=1".
@@ -208,136 +205,5 @@ test "a store whose log has no receipts can be read and written" with scenarios 
     expect output("db scan") == rows_before
     leave_in_log("put z 3")
     expect output("db scan") == rows_before + "z\t3\n"
-  })
-}
-
-// With the keys below, the put splits a leaf and the root, and the delete removes a page.
-table Sample | arguments: Str {
-  put        | "db put k k"
-  delete     | "db delete a"
-  scan       | "db scan"
-}
-
-fn with_full_store(scene: fn()) {
-  with_store("a b c d e f g h i j", () => {
-    expect output("db delete b") == ""
-    scene()
-  })
-}
-
-test "two commands at once act as if one ran after the other" with scenarios {
-  (first, second) = (each(Sample.all), each(Sample.all))
-  with_full_store(() => check_concurrent(first.arguments, second.arguments, reads: ["db scan"]))
-}
-
-test "whatever fails, a write happens completely or not at all" with scenarios {
-  sample = each(Sample.put, Sample.delete)
-  with_full_store(() => check_all_or_nothing(sample.arguments, reads: ["db scan"], ignored_files: [
-    "db/log", "db/pages",
-  ]))
-}
-
-test "of two batch commands that expect the same value and change it, only one commits"
-    with scenarios {
-  with_store(
-    "a b",
-    () => check_concurrent(
-      "db batch",
-      "db batch",
-      reads: ["db scan"],
-      first_input: tabbed(["expect|a|a", "put|a|1", "put|b|1"]),
-      second_input: tabbed(["expect|a|a", "put|a|2", "put|c|2"]),
-    ),
-  )
-}
-
-test "whatever fails, a batch happens completely or not at all" with scenarios {
-  input = tabbed(["expect|c|c", "delete|a", "put|k|k", "put|l|l"])
-  with_full_store(() => check_all_or_nothing("db batch", input, reads: ["db scan"], ignored_files: [
-    "db/log", "db/pages",
-  ]))
-}
-
-type Switch = move | link
-
-// Makes db lead to the store called backup. Returns the new names of the old store and that one.
-fn put_backup_in_place(switch: Switch) -> (Text, Text) {
-  if switch == :link {
-    io.remove("db")
-    file_details.make_symlink("backup", "db")
-    return ("old", "backup")
-  }
-
-  io.rename("db", "old")
-  io.rename("backup", "db")
-  ("old", "db")
-}
-
-const most_file_operations = 90
-
-test "whenever another store takes its path, a command does all of its work on one of the two"
-    with scenarios {
-  (command, input, added) = each(
-    ("put n 1", "", "n\t1\n"),
-    ("load", "n\t1\n", "n\t1\n"),
-    ("batch", "put\tn\t1\n", "n\t1\n"),
-    ("run", "put n 1", "n\t1\n"),
-    ("scan", "", ""),
-  )
-  switch = each(Switch.all)
-  operation = each(1..=most_file_operations)
-  with_store("a", () => {
-    expect output("backup create") + output("backup put b b") == ""
-    leave_in_log("put c c")
-    if switch == :link {
-      io.rename("db", "old")
-      file_details.make_symlink("old", "db")
-    }
-
-    (printed, names) = sim.pause_at_file_operation(
-      operation,
-      1m,
-      () => output("db {command}", input),
-      _ => put_backup_in_place(switch),
-    )
-
-    (first, second) = names else return
-    expect operation < most_file_operations
-    (first_rows, second_rows) = ("a\ta\nc\tc\n", "b\tb\n")
-    found = (output("{first} scan"), output("{second} scan"))
-    expect found == (first_rows + added, second_rows) or found == (first_rows, second_rows + added)
-    if command == "scan" { expect printed == first_rows or printed == second_rows }
-  })
-}
-
-test "a command that's waiting when a store takes its path doesn't skip the turn there"
-    with scenarios {
-  with_store("a", () => {
-    expect output("backup create") == ""
-    (first_turn, second_turn) = (Store.open("db", :read_write), Store.open("backup", :read_write))
-    waiting = scenarios.start_command("db put n 1")
-    expect waiting.wait_for_exit(1s) is none
-
-    _ = put_backup_in_place(:move)
-    before = io.read("db/log")
-    first_turn.close()
-    _ = waiting.wait_for_exit(1s)
-    expect io.read("db/log") == before
-
-    second_turn.close()
-    expect waiting.wait_for_exit(1s) == 0
-    expect output("old scan") + output("db scan") == "a\ta\nn\t1\n"
-  })
-}
-
-test "a command that's killed at any point in line holds nobody up" with scenarios {
-  (holder, killed) = (each(Access.all), each("db put n 1", "db get a"))
-  with_store("a", () => {
-    first = Store.open("db", holder)
-    waiting = [killed, "db put z 2", "db get a"].map(line => scenarios.start_command(line))
-    scenarios.wait(each(0ms, 5ms, 1s))
-    waiting[0].signal(:kill)
-    first.close()
-    for process in waiting[1..] { expect process.wait_for_exit(1s) == 0 }
   })
 }

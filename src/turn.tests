@@ -38,7 +38,7 @@ test "a new place is after that of a command that joined during the search for i
   expect not is_marked(first, 0, taken + 1)  // It has given up the place that it tried first.
 }
 
-// The rest of these tests run commands side by side, on a store.
+// The rest of these tests run commands side by side, on a store. process.tests kills one in line.
 
 // A pipeline is a reader that can't end until some later ones have.
 type Visitor = reader | pipeline | writer
