@@ -5,7 +5,7 @@ test "a survey counts what's in the tree" {
   expect bench_with("a b c d e f g").survey() == Survey { levels: 2, keys: 7, pages: 4 }
 }
 
-test "it lists a split until it's posted" {
+test "a survey lists a split until it's posted" {
   var bench = bench_with("a b c d e f")
   writer = bench.paused(:put("g", "g"), 2)
   expect bench.survey().unfinished == [Unfinished { task: :post(1, 3), key: "e" }]
@@ -13,7 +13,7 @@ test "it lists a split until it's posted" {
   expect bench.survey().unfinished == []
 }
 
-test "it lists each stage of a removal" {
+test "a survey lists each stage of a removal" {
   var bench = bench_with("a b c d e f g")
   _ = bench.perform(:delete("c"))
   writer = bench.paused(:delete("d"), 2)
@@ -29,7 +29,7 @@ fn Bench.survey_with(self, swapped: PageId, other: Page) -> Survey {
   survey(@tree.meta, id => if id == swapped { other } else { @tree.page(id) }, (_, _) => {})
 }
 
-test "it finds a parent that lacks a child, or has one too early" {
+test "a survey finds a parent that lacks a child, or has one too early" {
   var bench = bench_with("a b c d e f")
   writer = bench.paused(:put("g", "g"), 2)
   before = copy bench
@@ -38,7 +38,7 @@ test "it finds a parent that lacks a child, or has one too early" {
   expect before.survey_with(2, bench.tree.page(2)) fails Flaw { page: 3, problem: :not_posted_once }
 }
 
-test "it finds a page that's out of place, or lost" {
+test "a survey finds a page that's out of place, or lost" {
   bench = bench_with("a b c d e f g")
   expect bench.survey_with(1, bench.tree.page(3)) fails Flaw { page: 1, problem: :wrong_range }
   expect bench.survey_with(1, bench.tree.page(2)) fails Flaw { page: 1, problem: :wrong_level }
@@ -50,7 +50,7 @@ test "it finds a page that's out of place, or lost" {
   }
 }
 
-test "it counts a batch's keys, and lists its writes until they're delivered" {
+test "a survey counts a batch's keys, and lists its writes until they're delivered" {
   var bench = bench_with("a b c d e")
   bench.abandon("a -b -bb x y")
   unfinished: List<Unfinished> = [Unfinished { task: :deliver(5, "y"), key: "a" }]

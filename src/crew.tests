@@ -14,13 +14,13 @@ test "a removed page isn't reused while a search is about to land on it" {
   expect bench.finish(search) == [:forwarded(1, 0), :found("c", none)]
 }
 
-test "it's reused once the search has ended, or been killed" {
+test "a removed page is reused once the search for it has ended, or been killed" {
   var (bench, search) = with_stranded_search()
   if each(true, false) { _ = bench.finish(search) } else { bench.crew.kill(search) }
   expect changes(bench.perform(:put("i", "i")))[0] == :split(3, 1)
 }
 
-test "a search that began after the removal doesn't hold the page" {
+test "a search that began after a page's removal doesn't hold that page" {
   var (bench, search) = with_stranded_search()
   bench.crew.kill(search)
   _ = bench.paused(:get("c"), 1)
@@ -65,7 +65,7 @@ test "a revived worker goes on from the root if its page was reused" {
   expect bench.finish(id) == [:went_down(2, 0), last]
 }
 
-test "so it does if that page has been removed again" {
+test "a revived worker goes on from the root if its page was reused and removed again" {
   var (bench, search) = with_stranded_search()
   bench.crew.kill(search)
   bench.perform_all("i c -g -h -i")
@@ -75,7 +75,7 @@ test "so it does if that page has been removed again" {
   expect bench.finish(search) == [:went_down(2, 0), :found("c", "v1")]
 }
 
-test "it keeps its place on a page that was reused before it got there" {
+test "a revived worker keeps its place on a page that was reused before it got there" {
   var bench = bench_with("a b c d e f g h")
   bench.perform_all("-c -d")
   writer = bench.paused(:put("i", "i"), 4)
@@ -86,7 +86,7 @@ test "it keeps its place on a page that was reused before it got there" {
   expect bench.finish(writer) == [:changed(:put(1, "i", "i"))]
 }
 
-test "it keeps its place if only its parent was reused, and finds the new one from the root" {
+test "a revived worker whose parent was reused keeps its place, and finds the new one from the root" {
   var bench = bench_with("a b c d e")
   writer = bench.paused(:put("bb", "bb"), 1)
   bench.crew.kill(writer)

@@ -199,7 +199,7 @@ test "many workers, some of them killed and revived, keep every promise" (seed: 
   }
 }
 
-test "so do many batches among them" (seed: u32) {
+test "many workers and batches, some of them killed and revived, keep every promise" (seed: u32) {
   var game = game_with(""), rng = random.new(seed)
   for turn in 0..800 {
     if game.bench.crew.workers.size < 6 {
@@ -236,7 +236,7 @@ test "the referee objects to a wrong verdict on a batch" {
   expect game.referee.observe_step(request, event, game.bench.crew) fails Violation.wrong_verdict
 }
 
-test "the referee objects to each broken promise" {
+test "the referee objects to a lost key, a second posting and an early reuse" {
   var game = game_with("a b c d e")
   _ = game.bench.paused(:get("e"), 1)
   workers = game.bench.crew
@@ -245,7 +245,7 @@ test "the referee objects to each broken promise" {
   expect game.referee.observe(:changed(:split(0, 1)), workers) fails Violation.reused_early(1)
 }
 
-test "it objects to an old value, and to a scan or a survey that leaves something out" {
+test "the referee objects to an old value, and to a scan or a survey that leaves something out" {
   var game = game_with("a b c d e")
   workers = game.bench.crew
   game.referee.observe(:changed(:put(0, "a", "new")), workers)
@@ -261,7 +261,7 @@ test "it objects to an old value, and to a scan or a survey that leaves somethin
   expect game.referee.check_survey(survey) fails Violation.not_posted_once(3)
 }
 
-test "it objects to the reuse of a worker's parent, or of its page's heir" {
+test "the referee objects to the reuse of a worker's parent, or of its page's heir" {
   var game = game_with("a b c d e")
   _ = game.bench.paused(:get("e"), 1)
   workers = game.bench.crew

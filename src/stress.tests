@@ -18,7 +18,7 @@ test "stress leaves unfinished work, which later runs and finish complete" with 
   })
 }
 
-test "a seed repeats a run" with scenarios {
+test "a seed repeats a run of stress" with scenarios {
   with_store("", () => {
     expect output("twin create --page-keys 4") == ""
     options = "--requests 100 --keys {each(1, 30)} --trace"
