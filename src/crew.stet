@@ -121,7 +121,7 @@ spec fn is_out_of_reach(id: PageId, tree: Tree, workers: Map<WorkerId, Worker>) 
   }
 }
 
-// The spec's three promises, for one step by one of these workers.
+// The promises of promises.stet, for one step by one of these workers.
 pub spec fn Crew.keeps_promises(self, id: WorkerId, was: Whole, event: Event, now: Whole) -> Bool {
   runner = @workers.get(id) else return false
   if not promises.is_faithful(was, runner.request, event) { return false }

@@ -26,7 +26,7 @@ pub fn Bench.step(edit self, id: WorkerId) -> Event { @crew.step(id, edit @tree)
 pub fn Bench.watched_step(edit self, id: WorkerId, edit watcher: Referee) -> Event {
   request = @crew.workers[id].request
   event = @step(id)
-  watcher.observe_step(request, event, @crew)
+  watcher.observe(request, event, @crew)
   event
 }
 

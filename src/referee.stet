@@ -1,5 +1,5 @@
-// Watches what workers do, and fails if that breaks one of the tree's three promises. It keeps its
-// own record of what has happened, and doesn't look at pages or at how workers decide.
+// Watches what workers do, and fails if that breaks a promise about keys, batches, splits or reuse.
+// It keeps its own record of what has happened, and doesn't look at pages or at how workers decide.
 import sorted { SortedMap }
 import ./audit { Survey }
 import ./batch { Condition }
@@ -48,20 +48,19 @@ fn unposted_pages(survey: Survey) -> Set<PageId> {
 }
 
 // Call this after every step of every worker, with the request that it had before or began with.
-pub fn Referee.observe_step(edit self, request: Request, event: Event, workers: Crew) {
-  if event is :changed(:commit(_)) | :refused(_) { @check_verdict(request, event) }
-  @observe(event, workers)
-}
-
-fn Referee.observe(edit self, event: Event, workers: Crew) {
+pub fn Referee.observe(edit self, request: Request, event: Event, workers: Crew) {
   if event.new_page() is some(id) { @check_reuse(id, workers) }
 
   match event {
-    :changed(step) => @record(step)
+    :changed(step) => {
+      if step is :commit(_) { @check_verdict(request, event) }
+      @record(step)
+    }
+    :refused(_) => @check_verdict(request, event)
     :found(key, value) => if @committed.get(key) != value { fail Violation.wrong_answer(key) }
     :scanned(chunk) => @check_chunk(chunk)
-    :went_down(_, _) | :went_right(_, _) | :forwarded(_, _) | :restarted(_) | :tidied => {}
-    :refused(_) | :turned_to(_) => {}
+    :went_down(_, _) | :went_right(_, _) | :forwarded(_, _) | :restarted(_) => {}
+    :turned_to(_) | :tidied => {}
   }
 }
 

@@ -233,39 +233,39 @@ test "the referee objects to a wrong verdict on a batch" {
     (batch_of("a=a", ""), :refused([Condition { key: "a", value: "a" }])),
     (batch_of("a b", ""), :refused([Condition { key: "a", value: "a" }])),
   )
-  expect game.referee.observe_step(request, event, game.bench.crew) fails Violation.wrong_verdict
+  expect game.referee.observe(request, event, game.bench.crew) fails Violation.wrong_verdict
 }
+
+// Shows the referee a step that nobody took. Only a batch's verdict depends on the request.
+fn Game.pretend(edit self, event: Event) { @referee.observe(:tidy(""), event, @bench.crew) }
 
 test "the referee objects to a lost key, a second posting and an early reuse" {
   var game = game_with("a b c d e")
   _ = game.bench.paused(:get("e"), 1)
-  workers = game.bench.crew
-  expect game.referee.observe(:found("a", none), workers) fails Violation.wrong_answer("a")
-  expect game.referee.observe(:changed(:post(2, 0, 1)), workers) fails Violation.not_posted_once(1)
-  expect game.referee.observe(:changed(:split(0, 1)), workers) fails Violation.reused_early(1)
+  expect game.pretend(:found("a", none)) fails Violation.wrong_answer("a")
+  expect game.pretend(:changed(:post(2, 0, 1))) fails Violation.not_posted_once(1)
+  expect game.pretend(:changed(:split(0, 1))) fails Violation.reused_early(1)
 }
 
 test "the referee objects to an old value, and to a scan or a survey that leaves something out" {
   var game = game_with("a b c d e")
-  workers = game.bench.crew
-  game.referee.observe(:changed(:put(0, "a", "new")), workers)
-  expect game.referee.observe(:found("a", "a"), workers) fails Violation.wrong_answer("a")
-  expect game.referee.observe(:changed(:delete(0, "z")), workers) fails Violation.wrong_answer("z")
+  game.pretend(:changed(:put(0, "a", "new")))
+  expect game.pretend(:found("a", "a")) fails Violation.wrong_answer("a")
+  expect game.pretend(:changed(:delete(0, "z"))) fails Violation.wrong_answer("z")
 
   chunk = Chunk { from: "c", before: none, rows: [("c", "c"), ("e", "e")], next: none }
-  expect game.referee.observe(:scanned(chunk), workers) fails Violation.wrong_answer("c")
+  expect game.pretend(:scanned(chunk)) fails Violation.wrong_answer("c")
 
   survey = game.bench.survey()
   expect game.referee.check_survey(Survey { ..survey, keys: 4 }) fails Violation.wrong_key_count
-  game.referee.observe(:changed(:split(1, 3)), workers)
+  game.pretend(:changed(:split(1, 3)))
   expect game.referee.check_survey(survey) fails Violation.not_posted_once(3)
 }
 
 test "the referee objects to the reuse of a worker's parent, or of its page's heir" {
   var game = game_with("a b c d e")
   _ = game.bench.paused(:get("e"), 1)
-  workers = game.bench.crew
-  game.referee.observe(:changed(:unlink(0, 1)), workers)
+  game.pretend(:changed(:unlink(0, 1)))
   id = each(0, 2)
-  expect game.referee.observe(:changed(:split(5, id)), workers) fails Violation.reused_early(id)
+  expect game.pretend(:changed(:split(5, id))) fails Violation.reused_early(id)
 }

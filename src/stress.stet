@@ -168,7 +168,7 @@ fn Trial.take_turn(edit self, edit opened: Store) {
   } else {
     event = opened.step(runner.id)
     if @options.trace { Console.print("w{runner.number} {wording.of_event(event)}") }
-    @referee.observe_step(runner.request, event, opened.crew)
+    @referee.observe(runner.request, event, opened.crew)
     @count(event, runner)
     if @options.audit and event is :changed(_) { @audit(edit opened) }
   }
