@@ -62,7 +62,7 @@ type Command =
   | batch  // commit the writes on standard input together, if the conditions there hold
   | run  // interleave and kill workers, as the script on standard input says
   | stress(stress.Options)  // interleave and kill workers at random, and check every answer
-  | pending  // list unfinished splits and removals
+  | pending  // list unfinished splits, removals and batches
   | finish  // complete all of those
   | show  // print every page
   | check  // read every page, and verify the tree's structure

@@ -113,25 +113,25 @@ fn Trial.start_worker(edit self, edit opened: Store) {
 }
 
 // The load comes in waves, since an even mix would seldom empty a page. It scatters puts for a
-// while, and then sweeps through the keys and deletes them.
+// while, and then deletes the keys in order.
 fn Trial.next_request(edit self) -> Request {
-  is_sweeping = @started / @options.keys % 4 >= 2
-  index = if is_sweeping { @started % @options.keys } else { @rng.below(@options.keys) }
+  is_deleting = @started / @options.keys % 4 >= 2
+  index = if is_deleting { @started % @options.keys } else { @rng.below(@options.keys) }
   key = @key(index)
   match @rng.below(23) {
     0 | 1 => :get(key)
     2 => :scan(key, @key(min(index, @options.keys - 20) + 19))
-    3 => if is_sweeping { :put(key, "v{@started}") } else { :delete(key) }
-    4..=6 => :batch(@next_batch(index, is_sweeping))
-    else => if is_sweeping { :delete(key) } else { :put(key, "v{@started}") }
+    3 => if is_deleting { :put(key, "v{@started}") } else { :delete(key) }
+    4..=6 => :batch(@next_batch(index, is_deleting))
+    else => if is_deleting { :delete(key) } else { :put(key, "v{@started}") }
   }
 }
 
 // Its conditions are mostly true as it starts, and other workers may then make them false.
-fn Trial.next_batch(edit self, index: Int, is_sweeping: Bool) -> Batch {
+fn Trial.next_batch(edit self, index: Int, is_deleting: Bool) -> Batch {
   var drawn = Batch {}
   for at in 0..@rng.below(10) {
-    is_delete = (@rng.below(8) == 0) != is_sweeping
+    is_delete = (@rng.below(8) == 0) != is_deleting
     drawn.writes.push(Write {
       key: @key_near(index),
       value: if is_delete { none } else { "v{@started}.{at}" },

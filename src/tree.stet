@@ -154,7 +154,7 @@ pub fn Tree.is_full(self, current: Page) -> Bool { current.entries.size >= @meta
 
 // Returns the number that the next new page should get. `horizon` is the step count at which the
 // oldest worker left the root, so that worker may still land on any page that was removed since.
-pub fn Tree.spare_page(self, horizon: Size) -> PageId {
+pub fn Tree.id_for_new_page(self, horizon: Size) -> PageId {
   if @meta.free.first() is some(oldest) and oldest.step < horizon { return oldest.page }
 
   @meta.page_count

@@ -82,7 +82,9 @@ pub fn Worker.forget_pages(edit self, is_reused: fn(PageId) -> Bool) {
 // `horizon` is the earliest `since` of any worker, this one included.
 pub fn Worker.step(edit self, edit tree: Tree, horizon: Size) -> Event {
   require not @is_done
-  claim if succeeds and result.new_page() is some(added) { added == (old tree).spare_page(horizon) }
+  claim if succeeds and result.new_page() is some(added) {
+    added == (old tree).id_for_new_page(horizon)
+  }
 
   // A step that needs a page to be loaded can be tried again.
   claim if fails { identical(self, old self) and identical(tree, old tree) }
@@ -118,7 +120,7 @@ pub fn Worker.step(edit self, edit tree: Tree, horizon: Size) -> Event {
   }
 
   place = @place else Place { page: tree.meta.root, parent: none, since: tree.meta.step_count }
-  event = View { tree, spare: tree.spare_page(horizon) }.next_event(@request, place)
+  event = View { tree, new_id: tree.id_for_new_page(horizon) }.next_event(@request, place)
   if event is :changed(step) { tree.apply(step) }
   @move_on(place, event, tree)
   event
@@ -169,17 +171,17 @@ fn Worker.move_on(edit self, place: Place, event: Event, tree: Tree) {
   }
 }
 
-// What a worker decides its next step from. `spare` is the number that a new page would get.
-type View { tree: read Tree, spare: PageId }
+// What a worker decides its next step from. `new_id` is the number that a new page would get.
+type View { tree: read Tree, new_id: PageId }
 
 fn View.page(self, id: PageId) -> read Page { @tree.page(id) }
 
-// The tree is sound, and has the worker's page but not the spare one.
+// The tree is sound, and has the worker's page but none with the new number.
 spec fn View.is_sound_at(self, saved: List<Page>, place: Place) -> Bool {
   whole = @tree.whole(saved)
   is_sound(whole)
     and whole.has(place.page)
-    and not whole.has(@spare)
+    and not whole.has(@new_id)
     and (place.parent else 0) < whole.meta.page_count
 }
 
@@ -193,7 +195,7 @@ spec fn View.is_child_at(self, saved: List<Page>, parent: PageId, at: Int, id: P
 }
 
 fn View.next_event(self, request: Request, place: Place) -> Event {
-  claim if succeeds and result.new_page() is some(added) { added == @spare }
+  claim if succeeds and result.new_page() is some(added) { added == @new_id }
   claim every saved: List<Page> {
     whole = @tree.whole(saved)
     is_reachable = @is_sound_at(saved, place) or whole.page(place.page).state is :removed(_)
@@ -300,10 +302,10 @@ fn leaf_for(tree: Tree, key: Str) -> PageId {
 }
 
 // Once its page is in memory, a get always has a next step, which it chooses without a panic.
-pub proof fn get_can_go_on(tree: Tree, saved: List<Page>, spare: PageId, place: Place, key: Text) {
+pub proof fn get_can_go_on(tree: Tree, saved: List<Page>, new_id: PageId, place: Place, key: Text) {
   require is_sound(tree.whole(saved)), conduct.is_on_course(tree.whole(saved), place, key)
   require tree.page(place.page) succeeds
-  claim View { tree, spare }.next_event(:get(key), place) returns _
+  claim View { tree, new_id }.next_event(:get(key), place) returns _
 
   here = tree.whole(saved).page(place.page)
   prove here.find(key) returns _  // The search within a page can't panic.
@@ -349,7 +351,7 @@ fn read_leaf(leaf: Page, from: Str, before: Text?) -> Chunk {
   Chunk { from, before, rows, next: none }
 }
 
-fn View.split(self, id: PageId) -> Event { :changed(:split(id, @spare)) }
+fn View.split(self, id: PageId) -> Event { :changed(:split(id, @new_id)) }
 
 // Returns what a writer has to do before it may use this page, if anything.
 fn View.unfinished_work(self, place: Place) -> Event? {
@@ -386,7 +388,7 @@ fn View.complete_split(self, place: Place) -> Event {
 
   left = place.page
   right = @page(left).link().page
-  if left == @tree.meta.root { return :changed(:grow(@spare, left, right)) }
+  if left == @tree.meta.root { return :changed(:grow(@new_id, left, right)) }
 
   (parent, _) = @settled_parent(place) else return :restarted(left)
   if @tree.is_full(@page(parent)) { return @split(parent) }
