@@ -1,6 +1,7 @@
 #!/bin/sh
 # Runs batches through the built program: from several processes, under kill -9, and large ones.
 set -eu
+. "$(dirname "$0")/helpers.sh"
 
 # README.md's counter, just as it's written there, starts from 0 and loses no update.
 ln -s "$PROGRAM" blink
@@ -28,16 +29,7 @@ for round in 1 2 3; do
     }
   }' > script
 
-  # The program can't run far ahead of the pipe, so it's still at work when it's killed.
-  rm -f pipe
-  mkfifo pipe
-  "$PROGRAM" killed run < script > pipe &
-  writer=$!
-  { head -c $((round * 300000)); kill -9 "$writer"; cat; } < pipe > trace
-  code=0
-  wait "$writer" 2> /dev/null || code=$?
-  test "$code" = 137
-
+  kill_during_run killed head -c $((round * 300000))
   "$PROGRAM" killed check | grep -q '^ok: 600 keys'
   value=$("$PROGRAM" killed get same0)
   test "${value%-*}" = "$round"

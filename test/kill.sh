@@ -1,7 +1,8 @@
 #!/bin/sh
 # Kills the built program as it writes, and checks that no step that it reported is lost: no key is
-# missing, no old value comes back, and nor does a deleted key.
+# missing, no old value comes back, and nor does a deleted key, even if the log is then cut.
 set -eu
+. "$(dirname "$0")/helpers.sh"
 
 # Prints what a scan should, after the writes in these files.
 rows_after() {
@@ -21,16 +22,7 @@ for round in 1 2 3 4 5; do
   }' > writes
   awk '{ print "start w " $0 "\nfinish w" }' writes > script
 
-  # The program can't run far ahead of the pipe, so it's still at work when it's killed.
-  rm -f pipe
-  mkfifo pipe
-  "$PROGRAM" db run < script > pipe &
-  writer=$!
-  { dd bs=1 count=$((40000 + round * 23000)) 2> /dev/null; kill -9 "$writer"; cat; } < pipe > trace
-  code=0
-  wait "$writer" 2> /dev/null || code=$?
-  test "$code" = 137
-
+  kill_during_run db dd bs=1 count=$((40000 + round * 23000)) status=none
   grep -q '^w deletes ' trace
   "$PROGRAM" db check | grep -q '^ok: '
   "$PROGRAM" db scan > found
@@ -57,10 +49,7 @@ seq 100000 | sed 's/.*/start w put last &\nfinish w/' > script
 for _ in 1 2 3 4 5 6; do
   rm -rf cut
   "$PROGRAM" cut create
-  "$PROGRAM" cut run < script > pipe &
-  writer=$!
-  { head -c 1; sleep 0.01; kill -9 "$writer"; cat; } < pipe > /dev/null
-  wait "$writer" 2> /dev/null || true
+  kill_during_run cut sh -c 'head -c 1; sleep 0.01'
 
   value=$("$PROGRAM" cut get last)
   truncate -s -1 cut/log
