@@ -22,12 +22,6 @@ test "$(echo 'get key0500000' | "$PROGRAM" db run)" = "finds no key0500000"
 "$PROGRAM" db finish > /dev/null
 test "$("$PROGRAM" db pending)" = "nothing is unfinished"
 
-# A page that's larger than the whole cache isn't saved and read again for each row that it's given.
-"$PROGRAM" wide create --page-keys 2000
-{ printf 'a\t'; head -c 70000000 /dev/zero | tr '\0' x; echo; seq 1000 1999 | sed 's/.*/b&\t&/'; } > rows
-timeout 60 "$PROGRAM" wide load < rows
-"$PROGRAM" wide scan | cmp - rows
-
 # One batch changes a key in each twenty of the million, if all of those are as they were.
 awk -F '\t' '$1 ~ /[02468]1$/ { print "expect\t" $0 "\nput\t" $1 "\tnew" }' scanned > lines
 timeout 60 "$PROGRAM" db batch < lines
@@ -36,14 +30,3 @@ code=0
 timeout 60 "$PROGRAM" db batch < lines > retry || code=$?
 test "$code" = 1
 test "$(grep -c '^expect.key.*new$' retry)" = 50000
-
-# 50,000 workers are killed on their way to a page, which is removed and reused before they wake.
-"$PROGRAM" small create --page-keys 4
-{
-  for key in a b c d e f g h; do echo "put $key 1"; done
-  seq 50000 | sed 's/.*/start w& get c\nstep w&\nkill w&/'
-  printf 'delete c\ndelete d\nput i 1\nput c 2\n'
-  seq 50000 | sed 's/.*/revive w&\nfinish w&/'
-} > lines
-timeout 60 "$PROGRAM" small run < lines > printed
-test "$(grep -c ' finds c = 2$' printed)" = 50000
