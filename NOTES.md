@@ -29,17 +29,15 @@
 ### Keys and input
 - Keys and values are UTF-8 text of any size, and may be empty. Other bytes are refused. Keys are
   ordered by their bytes.
-- `scan`, `load` and `batch` write a tab, a line feed, a carriage return and a backslash as `\t`,
-  `\n`, `\r` and `\\`. `get` prints the value as it is.
+- `get` prints a value as it is, with no escapes.
 - `load`, `batch` and `run` take LF or CR LF, and skip empty lines. A carriage return alone doesn't
   end a line. Only `batch` needs a line feed after the last one.
 - A line that can't be read stops `load`, `batch` or `run` before anything is written.
-- On the command line, put `--` before a key or a value that begins with a dash.
 
 ### Writes
-- A put or a delete is committed at the step that changes its leaf. A worker that's killed before its
-  commit writes nothing unless it's revived, though it may have done others' unfinished work or split
-  a page. A command that fails or is killed may have committed its write or its batch.
+- A put or a delete is committed at the step that changes its leaf. A worker that's killed before
+  its commit writes nothing unless it's revived, though it may have done others' unfinished work or
+  split a page. A command that fails or is killed may have committed its write or its batch.
 - Deleting a key that isn't there succeeds.
 - `load` doesn't sync each step. If it's cut off, some of its first rows are there.
 - A batch's commit is synced at once. Its later steps change no key, and several may share a sync,
@@ -49,10 +47,9 @@
 - A refused `batch` prints a line for each failed condition, even a repeated one, and nothing on
   standard error.
 - `check` counts a batch's keys from its commit on. `show` lists them once they're in their pages.
-- `load` and `batch` hold their input in memory. While a batch is judged, so is every page that its
-  conditions lead to.
-- A batch's time and writes grow in proportion to its size and to the pages that it changes. For that,
-  the cache grows by the batch's size while it's delivered, and the page file may grow by as much.
+- A batch's time and writes grow in proportion to its size and to the pages that it changes. For
+  that, the cache grows by the batch's size while it's delivered, and the page file may grow by as
+  much.
 
 ### Workers and scripts
 - Workers aren't threads. The command chooses which one takes the next step, so any interleaving can
@@ -69,27 +66,26 @@
   store may be ahead of what was printed, though never behind it.
 
 ### Pages
-- A page is full at a number of keys, which is chosen when the store is created. It's read and saved
-  whole, so large values need a small `--page-keys`.
-- A branch with one child counts as empty. An empty page stays, and isn't listed as unfinished, while
-  it's an only child or its neighbors under the same parent are too full to join it. Pages that are
-  merely sparse aren't joined.
+- A page is full at a number of keys, which is chosen when the store is created.
+- A branch with one child counts as empty. An empty page stays, and isn't listed as unfinished,
+  while it's an only child or its neighbors under the same parent are too full to join it. Pages
+  that are merely sparse aren't joined.
 - Removing a page takes two steps, and it's always the right one of two neighbors that goes. So when
   a parent's first child is empty, it takes its neighbor's keys.
 - Free pages are reused, but the page file only shrinks when its last blocks are unused.
 
 ### The folder
 - A command stays with the folder that its path led to when it began to wait for its turn, even if
-  that's moved or a link is switched. If the folder is removed, one that writes exits with 2. The
-  `log` and `pages` in it can't be symbolic links.
+  that's moved or a link is switched. If the folder is removed, one that writes exits with 2.
 - A command that's suspended keeps its place in line, so others may have to wait for it. One that
   has waited for 10 s says so on standard error.
-- Writers don't reuse blocks that a reader who went ahead of them may want, so the page file can grow
-  by as much as they rewrite. The file `held` stays until a writer finds no such reader. A backup
-  doesn't need it.
+- Writers don't reuse blocks that a reader who went ahead of them may want, so the page file can
+  grow by as much as they rewrite. The file `held` stays until a writer finds no such reader. A
+  backup doesn't need it.
 - A command that only reads syncs the log first. If it may write the log, and yet fails to note a
   stopped writer's last step there, it exits with 2.
 - Every older store opens, but don't go back to an older build. The first write brings a store up to
-  today's format, `blink 2` with batches, which builds from before that refuse as damaged. Until then,
-  a `blink 1` log's lost end isn't noticed. Builds from before the line don't stand in it, so if one
-  writes beside a reader that went ahead of a writer, that reader may call the store damaged.
+  today's format, `blink 2` with batches, which builds from before that refuse as damaged. Until
+  then, a `blink 1` log's lost end isn't noticed. Older builds may not stand in line either. If such
+  a build writes beside a reader that went ahead of a writer, that reader may call the store
+  damaged.
