@@ -40,6 +40,15 @@ test "records read back in order, and survive a power cut" {
   expect parse(file).checkpoint == "checkpoint".bytes and records_in(file) == "one two three"
 }
 
+test "a record whose sync fails is taken back" {
+  restart(here(), "checkpoint")
+  var writer = Writer.open(here())
+  writer.add("one", here())
+  Disk.failing_syncs = 1
+  expect writer.add("two", here()) fails io.Error { .. }
+  expect records_in(io.read("log")) == "one"
+}
+
 test "a log is bare only if nothing follows its checkpoint" {
   expect parse(log_with([])).is_bare
   expect not parse(log_with([]) + [0]).is_bare and not parse(log_with(["one"])).is_bare
